@@ -1,0 +1,90 @@
+// Judges the change that was sent to each row, and works out why it's wrong when it is.
+import ./call { Call, People, Row, Tender }
+import ./mistake { Mistake }
+import ./money { Amount }
+
+// What the player sent back to each row.
+pub type Sent = Map<Row, Amount>
+
+pub type Verdict =
+  | right
+  | bad_sum
+  | miscounted(counted: Int)
+  | wrong_note(assumed: Tender)
+  | wrong_row(owner: Row)
+  | sent_elsewhere(receiver: Row)
+  | forgotten
+  | not_owed
+
+// Change that went astray is one mistake. It's counted at the row that got it, and not again at the
+// row that's still waiting.
+pub table mistake_in(verdict: Verdict) -> Mistake? {
+  :right or :sent_elsewhere(_) => none
+  :bad_sum                     => :bad_sum
+  :miscounted(_)               => :miscount
+  :wrong_note(_)               => :wrong_note
+  :wrong_row(_) or :not_owed   => :wrong_row
+  :forgotten                   => :forgotten
+}
+
+pub fn call_from(calls: [Call], row: Row) -> Call? { calls.first_where(call => call.row == row) }
+
+// Returns none for a row that was owed nothing and got nothing.
+pub fn judge(calls: [Call], sent: Sent, row: Row) -> Verdict? {
+  spec own = call_from(calls, row)
+  claim (result is none) == (own is none and not sent.has(row))
+  claim (result == :right) == (own is some(call) and sent.get(row) == call.change())
+  claim if own is not none and not sent.has(row) { result is some(:forgotten | :sent_elsewhere(_)) }
+
+  // Nobody is told that they can't subtract when the amount is the right change for someone, or
+  // would have been for this row with a different number of people.
+  claim if result == :bad_sum {
+    sent.get(row) is some(amount)
+      and own is some(call)
+      and (every other in calls { amount != other.change() })
+      and (every people in 1..=4 { amount != call.tender.cents - people * call.fare })
+  }
+
+  call = call_from(calls, row)
+  amount = sent.get(row) else return call.map(unpaid => judge_unpaid(calls, sent, unpaid))
+  if call is some(owed) and owed.change() == amount { return :right }
+  if waiting_for(calls, sent, amount) is some(owner) { return :wrong_row(owner.row) }
+  if call is some(owed) and misremembered(calls, owed, amount) is some(verdict) { return verdict }
+  if calls.first_where(other => other.change() == amount) is some(owner) {
+    return :wrong_row(owner.row)
+  }
+
+  if call is none { :not_owed } else { :bad_sum }
+}
+
+// Finds a group that's owed this amount and didn't get it.
+fn waiting_for(calls: [Call], sent: Sent, amount: Amount) -> Call? {
+  calls.first_where(call => call.change() == amount and sent.get(call.row) != amount)
+}
+
+fn judge_unpaid(calls: [Call], sent: Sent, call: Call) -> Verdict {
+  for row, amount in sent {
+    is_theirs = call_from(calls, row)?.change() == amount
+    if not is_theirs and waiting_for(calls, sent, amount) == call { return :sent_elsewhere(row) }
+  }
+
+  :forgotten
+}
+
+// Looks for a slightly different call for which `amount` would have been right.
+fn misremembered(calls: [Call], call: Call, amount: Amount) -> Verdict? {
+  for people in 1..=4 {
+    if amount == call.handed() - people * call.fare { return :miscounted(people) }
+  }
+
+  assumed = try Tender.all.first_where(tender => amount == tender.cents - call.fares())
+  if could_confuse(calls, call, assumed) { :wrong_note(assumed) } else { none }
+}
+
+// People mix up one banknote with another, or with the money from another row. But an answer that's
+// out by just R10 is far more likely to be a dropped borrow, which is a bad sum.
+fn could_confuse(calls: [Call], call: Call, assumed: Tender) -> Bool {
+  is_one_note = assumed is :twenty | :fifty | :hundred | :two_hundred
+  is_familiar = is_one_note or calls.any(other => other.tender == assumed)
+  is_familiar and (assumed.cents - call.handed()).abs() > 1000
+}

@@ -1,0 +1,73 @@
+import ./samples { back_call, sent_in_rands, two_calls }
+
+fn verdict(row: Row, amounts: [(Row, Int)]) -> Verdict? {
+  judge(two_calls, sent_in_rands(amounts), row)
+}
+
+test "the right change at the right row is right, and a row with no debt isn't judged" {
+  expect verdict(:back, [(:back, 64), (:first, 26)]) == :right
+  expect verdict(:first, [(:back, 64), (:first, 26)]) == :right
+  expect verdict(:front, [(:back, 64), (:first, 26)]) is none
+}
+
+test "an amount that fits no call is a bad sum" {
+  expect verdict(:back, [(:back, each(63, 65, 66, 1, 100))]) == :bad_sum
+}
+
+test "one cent out is wrong" {
+  expect judge(two_calls, Map.of([6401], cents => (Row.back, cents)), :back) == :bad_sum
+}
+
+test "a dropped borrow is a bad sum, even where another note would explain it" {
+  call = Call { row: :back, people: 2, fare: 1200, tender: :forty }
+  expect judge([call], sent_in_rands([(:back, 26)]), :back) == :bad_sum
+}
+
+test "the right change for a different number of people is a miscount" {
+  expect verdict(:back, [(:back, 76)]) == :miscounted(2)
+  expect verdict(:back, [(:back, 52)]) == :miscounted(4)
+}
+
+test "the right change from a different note is a wrong note" {
+  expect verdict(:back, [(:back, 14)]) == :wrong_note(:fifty)
+  expect verdict(:first, [(:first, 176)]) == :wrong_note(:two_hundred)
+}
+
+test "unusual money is only a wrong note if someone handed it forward" {
+  seventy = Call { row: :front, people: 1, fare: 1200, tender: :seventy }
+  sent = sent_in_rands([(:back, 34)])
+  expect judge([back_call], sent, :back) == :bad_sum
+  expect judge([back_call, seventy], sent, :back) == :wrong_note(:seventy)
+}
+
+test "a row that gets nothing is forgotten" { expect verdict(:first, [(:back, 64)]) == :forgotten }
+
+test "change that goes astray is traced from both ends" {
+  expect verdict(:third, [(:third, 64)]) == :wrong_row(:back)
+  expect verdict(:back, [(:third, 64)]) == :sent_elsewhere(:third)
+  expect verdict(:first, [(:third, 64)]) == :forgotten
+}
+
+test "two rows can get each other's change" {
+  expect verdict(:back, [(:back, 26), (:first, 64)]) == :wrong_row(:first)
+  expect verdict(:first, [(:back, 26), (:first, 64)]) == :wrong_row(:back)
+}
+
+test "the same change sent twice is a wrong row the second time" {
+  expect verdict(:first, [(:back, 64), (:first, 64)]) == :wrong_row(:back)
+}
+
+test "an amount that fits two mistakes is a wrong row only while its owner is waiting" {
+  calls = [back_call, Call { row: :first, people: 2, fare: 1200, tender: :hundred }]
+  expect judge(calls, sent_in_rands([(:first, 64)]), :first) == :wrong_row(:back)
+  expect judge(calls, sent_in_rands([(:first, 64), (:back, 64)]), :first) == :miscounted(3)
+}
+
+test "of two rows that are owed the same, the one that gets nothing is forgotten" {
+  calls = [back_call, Call { ..back_call, row: :first }]
+  expect judge(calls, sent_in_rands([(:back, 64)]), :first) == :forgotten
+}
+
+test "any other money for a row that never paid isn't owed" {
+  expect verdict(:front, [(:front, 7)]) == :not_owed
+}

@@ -1,0 +1,58 @@
+// Everything that's known about a stop once the player has answered.
+import ./books { Books }
+import ./call { Call, Row }
+import ./change { Sent, Verdict, call_from, judge }
+import ./driver { DriverVerdict, judge_total }
+import ./mistake { Mistake, Skill }
+import ./money { Amount }
+
+pub data Mark { key row: Row, call: Call?, sent: Amount?, verdict: Verdict }
+
+pub data Marking {
+  // These run from the front of the taxi to the back.
+  marks: List<Mark>,
+  total: Amount?,
+  total_verdict: DriverVerdict,
+  books: Books,
+  was_repeated: Bool,
+}
+
+pub fn mark(calls: [Call], sent: Sent, total: Amount?, was_repeated: Bool = false) -> Marking {
+  claim every marked in result.marks {
+    if marked.call is some(call) { calls.has(call) }
+  }
+
+  claim every row: Row {
+    if judge(calls, sent, row) is some(verdict) {
+      any marked in result.marks { marked.row == row and marked.verdict == verdict }
+    }
+  }
+
+  marks = Row.all.filter_map(row => mark_row(calls, sent, row))
+  total_verdict = judge_total(calls, sent, total)
+  Marking { marks, total, total_verdict, books: Books.of(calls), was_repeated }
+}
+
+fn mark_row(calls: [Call], sent: Sent, row: Row) -> Mark? {
+  verdict = try judge(calls, sent, row)
+  Mark { row, call: call_from(calls, row), sent: sent.get(row), verdict }
+}
+
+pub fn Marking.mistakes(self) -> List<Mistake> {
+  var mistakes = @marks.filter_map(marked => change.mistake_in(marked.verdict))
+  if driver.mistake_in(@total_verdict) is some(mistake) { mistakes.push(mistake) }
+  mistakes
+}
+
+pub fn Marking.counts_against(self, skill: Skill) -> Bool {
+  @marks.any(marked => change.mistake_in(marked.verdict)?.skill == skill)
+    or driver.mistake_in(@total_verdict)?.skill == skill
+}
+
+// Whether some row got change that was right for another.
+pub fn Marking.has_mix_up(self) -> Bool { @marks.any(marked => marked.verdict is :wrong_row(_)) }
+
+// Whether some group's change was worked out right, wherever it went.
+pub fn Marking.has_good_sum(self) -> Bool {
+  @marks.any(marked => marked.verdict is :right | :wrong_row(_))
+}

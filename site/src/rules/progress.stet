@@ -1,0 +1,107 @@
+// How the sums and the number of open debts grow. Each climbs a ladder of its own, two steps to a
+// level, and moves at most one step after each stop.
+import json { Json }
+import ./call { Call, Row }
+import ./change { Sent, call_from }
+import ./marking { Marking, mark }
+import ./mistake { Skill }
+import ./money { Amount }
+
+pub const steps_per_level = 2
+
+pub type SumsLevel = Int where 1 <= it <= 8
+
+// The memory level is the number of debts that are open at once, so it ends at one for each row.
+pub type Debts = Int where 1 <= it <= 5
+
+type SumsStep = Int where 0 <= it <= 15
+type MemoryStep = Int where 0 <= it <= 9
+
+// A newcomer gets the smallest sums, and two debts at once.
+pub data Progress { sums: SumsStep = 0, memory: MemoryStep = 2 }
+pub Progress is Json
+
+pub type Move = up | stay | down
+
+pub fn top_level(skill: Skill) -> Int {
+  if skill == :sums { 8 } else { 5 }
+}
+
+pub fn Progress.sums_level(self) -> SumsLevel { @sums / steps_per_level + 1 }
+
+pub fn Progress.debts(self) -> Debts { @memory / steps_per_level + 1 }
+
+pub fn Progress.step(self, skill: Skill) -> Int {
+  if skill == :sums { @sums } else { @memory }
+}
+
+pub fn Progress.level(self, skill: Skill) -> Int { @step(skill) / steps_per_level + 1 }
+
+pub fn move_for(skill: Skill, marking: Marking) -> Move {
+  is_faulted = marking.counts_against(skill)
+  match skill {
+    // Once rows are mixed up, there's no telling which call a wrong amount was meant for.
+    :sums if is_faulted => if marking.has_mix_up() { :stay } else { :down }
+    :sums => if marking.has_good_sum() { :up } else { :stay }
+    :memory if is_faulted => :down
+    :memory => if marking.was_repeated { :stay } else { :up }
+  }
+}
+
+pub fn Progress.after(self, marking: Marking) -> Progress {
+  // Each skill only falls for a mistake of its own kind, and then never rises.
+  claim if result.sums < @sums { marking.counts_against(:sums) }
+  claim if result.memory < @memory { marking.counts_against(:memory) }
+  claim if marking.counts_against(:sums) { result.sums <= @sums }
+  claim if marking.counts_against(:memory) { result.memory == max(@memory - 1, 0) }
+
+  // A mistake of the other kind doesn't hold it back.
+  claim if marking.has_good_sum() and not marking.counts_against(:sums) {
+    result.sums == min(@sums + 1, 15)
+  }
+
+  claim if not marking.was_repeated and not marking.counts_against(:memory) {
+    result.memory == min(@memory + 1, 9)
+  }
+
+  Progress {
+    sums: (@sums + steps_in(move_for(:sums, marking))).clamp(0, 15),
+    memory: (@memory + steps_in(move_for(:memory, marking))).clamp(0, 9),
+  }
+}
+
+table steps_in(move: Move) -> Int {
+  :up   => 1
+  :stay => 0
+  :down => -1
+}
+
+// Starts one skill at the foot of a level that the player chose, if there is such a level.
+pub fn Progress.with_level(self, skill: Skill, level: Int) -> Progress {
+  if level < 1 or level > top_level(skill) { return self }
+  step = (level - 1) * steps_per_level
+  match skill {
+    :sums => Progress { ..self, sums: step }
+    :memory => Progress { ..self, memory: step }
+  }
+}
+
+// The right change sent to the wrong row counts against memory and never makes the sums easier,
+// whatever else the player got right or wrong at that stop.
+pub proof fn wrong_row_is_a_memory_mistake(
+  before: Progress,
+  calls: [Call],
+  sent: Sent,
+  total: Amount?,
+  was_repeated: Bool,
+  owner: Call,
+  receiver: Row,
+) {
+  require calls.has(owner)
+  require sent.get(receiver) == owner.change() and sent.get(owner.row) != owner.change()
+  require call_from(calls, receiver)?.change() != owner.change()
+
+  spec later = before.after(mark(calls, sent, total, was_repeated: was_repeated))
+  claim later.memory == max(before.memory - 1, 0)
+  claim later.sums >= before.sums and later.sums_level() >= before.sums_level()
+}

@@ -1,0 +1,50 @@
+import ./samples { sent_in_rands, two_calls }
+
+const middling = Progress { sums: 6, memory: 4 }
+
+// Returns how far the sums and the memory move. The right answers are R64, R26 and R60.
+fn moves(amounts: [(Row, Int)], total: Amount? = 6000, was_repeated: Bool = false) -> (Int, Int) {
+  later = middling.after(mark(two_calls, sent_in_rands(amounts), total, was_repeated: was_repeated))
+  (later.sums - middling.sums, later.memory - middling.memory)
+}
+
+test "a clean stop raises both" { expect moves([(:back, 64), (:first, 26)]) == (1, 1) }
+
+test "a bad sum lowers only the sums" {
+  expect moves([(:back, 63), (:first, 26)]) == (-1, 1)
+  expect moves([(:back, 64), (:first, 26)], total: 6100) == (-1, 1)
+}
+
+test "a forgotten row, a miscount, a wrong note or a lost count lowers only the memory" {
+  expect moves([(:back, 64)]) == (1, -1)
+  expect moves([(:back, 76), (:first, 26)]) == (1, -1)
+  expect moves([(:back, 14), (:first, 26)]) == (1, -1)
+  expect moves([(:back, 64), (:first, 26)], total: none) == (1, -1)
+}
+
+test "both fall when there's a mistake of each kind" { expect moves([(:back, 63)]) == (-1, -1) }
+
+test "the right change at the wrong row never lowers the sums, even beside a bad sum" {
+  expect moves([(:back, 26), (:first, 64)]) == (1, -1)
+  expect moves([(:back, 25), (:first, 64)]) == (0, -1)
+  expect moves([(:front, 64)], total: 100) == (0, -1)
+}
+
+test "sending nothing says nothing about the sums" { expect moves([], total: none) == (0, -1) }
+
+test "hearing the calls again earns no memory step, and excuses no mistake" {
+  expect moves([(:back, 64), (:first, 26)], was_repeated: true) == (1, 0)
+  expect moves([(:back, 64)], was_repeated: true) == (1, -1)
+}
+
+test "two steps make a level" {
+  expect (Progress {}.sums_level(), Progress {}.debts()) == (1, 2)
+  expect (Progress { sums: 1, memory: 1 }.sums_level(), Progress { memory: 1 }.debts()) == (1, 1)
+  expect (Progress { sums: 15 }.sums_level(), Progress { memory: 9 }.debts()) == (8, 5)
+}
+
+test "choosing one level leaves the other alone" {
+  expect middling.with_level(:sums, 8) == Progress { sums: 14, memory: 4 }
+  expect middling.with_level(:memory, 1) == Progress { sums: 6, memory: 0 }
+  expect middling.with_level(:memory, each(0, 6)) == middling
+}

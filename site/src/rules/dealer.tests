@@ -1,0 +1,65 @@
+import ./progress { SumsLevel }
+
+fn all_calls(script: Script) -> List<Call> {
+  var calls = script.turns.map(turn => turn.call)
+  if script.latecomer is some(turn) { calls.push(turn.call) }
+  calls
+}
+
+// A trip keeps its fare while the sums level moves, so any route's fare may meet any level.
+test "the debts follow the memory level, and the sums follow the sums level" (
+  seed: Int,
+  progress: Progress,
+  departure: SumsLevel,
+) {
+  var rng = random.new(seed)
+  route = route_at(progress.sums_level())
+  for fare in route_at(departure).fares {
+    script = deal(edit rng, progress, fare)
+    calls = all_calls(script)
+    expect script.turns.size == progress.debts()
+    expect Set.of(calls.map(call => call.row)).size == calls.size
+    for call in calls {
+      expect call.fare == fare and call.people <= route.largest_group
+      expect route.tenders.has(call.tender)
+    }
+  }
+}
+
+test "on a route's own fares, no two rows are owed the same" (seed: Int, progress: Progress) {
+  var rng = random.new(seed)
+  for fare in route_at(progress.sums_level()).fares {
+    calls = all_calls(deal(edit rng, progress, fare))
+    expect Set.of(calls.map(call => call.change())).size == calls.size
+  }
+}
+
+test "someone interrupts at every stop, from well clear of the caller" (
+  seed: Int,
+  progress: Progress,
+) {
+  var rng = random.new(seed)
+  script = deal(edit rng, progress, 1200)
+  expect script.latecomer is not none or script.turns.any(turn => turn.heckle is not none)
+  for turn in script.turns {
+    if turn.heckle is some(heckle) { expect (Int(heckle.row) - Int(turn.call.row)).abs() >= 2 }
+  }
+}
+
+test "some stops have a latecomer, but most don't" {
+  var rng = random.new(1), latecomers = 0
+  for _ in 0..200 {
+    if deal(edit rng, Progress {}, 1200).latecomer is not none { latecomers += 1 }
+  }
+
+  expect 40 < latecomers < 100
+}
+
+test "no route has smaller fares, groups or notes than the one before it" {
+  for level in 2..=8 {
+    (easier, harder) = (route_at(level - 1), route_at(level))
+    expect (harder.fares.max() else 0) >= (easier.fares.max() else 0)
+    expect harder.largest_group >= easier.largest_group
+    expect harder.tenders.sum(tender => tender.cents) >= easier.tenders.sum(tender => tender.cents)
+  }
+}

@@ -1,0 +1,71 @@
+import ./call { Call }
+import ./samples { back_call, first_call }
+
+const with_latecomer = Script {
+  turns: [Turn { call: back_call }],
+  latecomer: Turn { call: first_call },
+}
+
+fn after_first_call() -> Stop {
+  var stop = Stop(with_latecomer)
+  stop.finish_turn()
+  stop
+}
+
+fn rows_marked(edit stop: Stop) -> List<Row> {
+  stop.finish_change()
+  marking = stop.tell_driver(none) else panic("not marked")
+  marking.marks.map(marked => marked.row)
+}
+
+test "the latecomer cuts in after the first change, and is then owed too" {
+  var stop = after_first_call()
+  stop.send(:back, 6400)
+  expect stop.stage == :listening and stop.earshot.on_show()?.call == first_call
+  stop.finish_turn()
+  expect rows_marked(edit stop) == [:first, :back]
+}
+
+test "a latecomer who never got to call is never asked about" {
+  var stop = after_first_call()
+  expect rows_marked(edit stop) == [:back]
+}
+
+test "a call that's repeated is owed only once" {
+  var stop = after_first_call()
+  stop.repeat_calls()
+  expect stop.earshot.on_show()?.call == back_call
+  stop.finish_turn()
+  expect stop.earshot.heard == [back_call] and stop.was_repeated
+}
+
+test "a stop is marked only once" {
+  var stop = after_first_call()
+  stop.finish_change()
+  expect stop.tell_driver(3600) is not none
+  expect stop.tell_driver(3600) is none
+}
+
+type Step = finish_turn | send(Row, Amount) | take_back(Row) | repeat | finish | go_back | tell
+
+test "whatever the player does, they're asked about just the calls that were on show" (
+  steps: List<Step>,
+) {
+  var stop = Stop(with_latecomer), shown = Set<Call>()
+  for step in steps + [:finish_turn, :finish_turn, :finish, :tell] {
+    if stop.earshot.on_show() is some(turn) { shown.add(turn.call) }
+    match step {
+      :finish_turn => stop.finish_turn()
+      :send(row, amount) => stop.send(row, amount)
+      :take_back(row) => stop.take_back(row)
+      :repeat => stop.repeat_calls()
+      :finish => stop.finish_change()
+      :go_back => stop.return_to_change()
+      :tell => _ = stop.tell_driver(none)
+    }
+  }
+
+  :marked(marking) = stop.stage else panic("not marked")
+  asked = marking.marks.filter_map(marked => marked.call)
+  expect asked.size == shown.size and asked.all(call => shown.has(call))
+}

@@ -1,0 +1,69 @@
+// The trip that's under way, and the clock that plays its calls.
+import ./rules/dealer { Turn }
+import ./rules/pace { Pace }
+import ./rules/progress { Progress }
+import ./rules/trip { Trip }
+
+// The wait before a call, and the longer one in which the player finds the taxi on the screen.
+const gap_between_calls = 400ms
+const gap_at_start = 1s
+
+// How far the current turn has got.
+type Cue = quiet | calling | interrupted
+
+pub var trip: Trip? = none
+pub var is_paused = false
+var cue = Cue.quiet
+var turns_finished = 0
+
+pub live is_listening = @trip?.stop.stage == :listening
+pub live is_moving = @is_listening and not @is_paused
+
+pub live turn: Turn? = if @is_moving and @cue != :quiet {
+  @trip?.stop.earshot.on_show()
+} else {
+  none
+}
+
+pub live heckle = if @cue == :interrupted { @turn?.heckle } else { none }
+
+pub fn start_trip() {
+  @trip = Trip(Random.below(1_000_000_000), Progress {})
+  @is_paused = false
+}
+
+pub fn leave_trip() { @trip = none }
+
+pub fn set_paused(is_paused: Bool) { @is_paused = is_paused and @is_listening }
+
+// A call only counts as heard if it's on the screen.
+pub fn finish_turn() {
+  if @turn is none { return }
+  if edit @trip is some(trip) { trip.stop.finish_turn() }
+  @cue = :quiet
+  @turns_finished += 1
+}
+
+// After a pause, the call that was cut short is shown again from its start.
+task play_turn {
+  run while @is_moving
+  restart on @turns_finished
+
+  @cue = :quiet
+  is_first = @trip?.stop.earshot.heard.size == 0
+  await sleep(if is_first { gap_at_start } else { gap_between_calls })
+  @cue = :calling
+  time = Pace.weekday.call_time else return
+  await sleep(time * 2 / 5)
+  @cue = :interrupted
+  await sleep(time * 3 / 5)
+  finish_turn()
+}
+
+// A call that plays in a hidden tab hasn't been shown to anyone.
+task pause_when_hidden {
+  run while @is_moving
+
+  while Window.is_visible() { await Window.wait_for(["visibilitychange"]) }
+  @is_paused = true
+}

@@ -1,0 +1,49 @@
+// The screen for a trip that's under way.
+import icons { Icon }
+import ../game
+import ../rules/routes { stops_per_trip }
+import ../rules/trip { Trip }
+import ./scene { Scene }
+
+pub view Ride(trip: Trip) {
+  <main class="ride">
+    <header>
+      <h1>"Town to {trip.route.destination()}"</h1>
+      <Stops trip={trip}/>
+      <button class="ghost small" on.click={game.leave_trip()}>"End trip"</button>
+    </header>
+    <Scene trip={trip}/>
+    <div class="panel">
+      match trip.stop.stage {
+        :listening => <Listening/>
+        else => <h2>"Who gets what?"</h2>
+      }
+    </div>
+  </main>
+}
+
+view Stops(trip: Trip) {
+  <ol aria-label="Stop {trip.earlier.size + 1} of {stops_per_trip}">
+    for index, name in trip.route.stops key index {
+      <li
+        class.passed={index < trip.earlier.size}
+        aria-current={if index == trip.earlier.size { "step" } else { "false" }}
+      >
+        <span>{name}</span>
+      </li>
+    }
+  </ol>
+}
+
+view Listening() {
+  <div class="listening">
+    <Icon name={icons.ear}/>
+    <h2>
+      if game.is_paused { "Pulled over" } else { "Money’s coming forward" }
+    </h2>
+    <p class="muted">"Remember the row, how many people, and what they paid with."</p>
+    <button autofocus on.click={game.set_paused(not game.is_paused)}>
+      if game.is_paused { "Carry on" } else { "Pause" }
+    </button>
+  </div>
+}

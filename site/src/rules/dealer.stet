@@ -40,7 +40,12 @@ fn possible_calls(route: Route, fare: Fare, row: Row) -> List<Call> {
     }
   }
 
-  calls
+  calls.filter(needs_every_note)
+}
+
+// Nobody hands forward two twenties when one would do.
+fn needs_every_note(call: Call) -> Bool {
+  call.tender.notes().all(note => call.change() < note * 100)
 }
 
 // Two rows that are owed the same would hide a mix-up, so that's avoided whenever it can be.

@@ -63,3 +63,11 @@ test "no route has smaller fares, groups or notes than the one before it" {
     expect harder.tenders.sum(tender => tender.cents) >= easier.tenders.sum(tender => tender.cents)
   }
 }
+
+test "nobody pays with a note that they could have kept" {
+  calls = possible_calls(route_at(1), 1500, :back).map(call => call.words())
+  expect calls == [
+    "One from twenty", "One from fifty", "One from a hundred",
+    "Two from forty", "Two from fifty", "Two from a hundred",
+  ]
+}

@@ -19,22 +19,22 @@ pub fn Route.destination(self) -> Text { @stops[stops_per_trip - 1] }
 
 pub fn route_at(level: SumsLevel) -> Route { routes[level - 1] }
 
-const small_money: List<Tender> = [:twenty, :thirty, :forty, :fifty]
-const everyday_money: List<Tender> = [:twenty, :forty, :fifty, :sixty, :hundred]
+const small_money: List<Tender> = [:twenty, :thirty, :forty, :fifty, :hundred]
+const everyday_money: List<Tender> = small_money + [:sixty]
 const large_money: List<Tender> = [:fifty, :sixty, :seventy, :hundred, :two_hundred]
 const any_money: List<Tender> = large_money + [:hundred_and_twenty, :hundred_and_fifty]
 
 const routes: List<Route> = [
   Route {
     stops: ["Strand Street", "Bo-Kaap", "Green Point", "Sea Point"],
-    difficulty: "Easy fares, ones and twos, up to R50",
+    difficulty: "Easy fares, in ones and twos",
     fares: [1100, 1200, 1500],
     largest_group: 2,
     tenders: small_money,
   },
   Route {
     stops: ["Woodstock", "Salt River", "Observatory", "Mowbray"],
-    difficulty: "Groups of three, and hundreds",
+    difficulty: "Groups of three",
     fares: [1200, 1400, 1500],
     largest_group: 3,
     tenders: everyday_money,

@@ -1,8 +1,9 @@
 import ./game
+import ./views/questions { press_key }
 import ./views/ride { Ride }
 
 view Page() {
-  <div class="dark">
+  <div class="dark" on.keydown={press_key(event)}>
     if game.trip is some(trip) {
       <Ride trip={trip}/>
     } else {

@@ -1,5 +1,7 @@
 // The trip that's under way, and the clock that plays its calls.
+import ./rules/call { Row }
 import ./rules/dealer { Turn }
+import ./rules/money { Amount }
 import ./rules/pace { Pace }
 import ./rules/progress { Progress }
 import ./rules/trip { Trip }
@@ -42,6 +44,30 @@ pub fn finish_turn() {
   if edit @trip is some(trip) { trip.stop.finish_turn() }
   @cue = :quiet
   @turns_finished += 1
+}
+
+pub fn send(row: Row, amount: Amount) {
+  if edit @trip is some(trip) { trip.stop.send(row, amount) }
+}
+
+pub fn take_back(row: Row) {
+  if edit @trip is some(trip) { trip.stop.take_back(row) }
+}
+
+pub fn repeat_calls() {
+  if edit @trip is some(trip) { trip.stop.repeat_calls() }
+}
+
+pub fn finish_change() {
+  if edit @trip is some(trip) { trip.stop.finish_change() }
+}
+
+pub fn return_to_change() {
+  if edit @trip is some(trip) { trip.stop.return_to_change() }
+}
+
+pub fn tell_driver(total: Amount?) {
+  if edit @trip is some(trip) { _ = trip.stop.tell_driver(total) }
 }
 
 // After a pause, the call that was cut short is shown again from its start.

@@ -46,6 +46,14 @@ pub fn call_on_screen(tab: BrowserTab) -> Heard? {
   }
 }
 
+pub fn typed(cents: Int) -> Text { "{cents / 100}.{(cents % 100).zero_pad(2)}" }
+
+pub fn send(tab: BrowserTab, row: Str, cents: Int) {
+  tab.click(row)
+  tab.type("Change", typed(cents))
+  tab.click("Send")
+}
+
 // Watches until the page asks for change, and returns the calls in the order that they came.
 pub fn listen(tab: BrowserTab) -> List<Heard> {
   var calls = List<Heard>()

@@ -38,7 +38,7 @@ li[aria-current="step"]::before { background: currentColor; box-shadow: 0 0 0 4p
 
 @media (max-width: 44rem) {
   .ride {
-    grid-template: auto clamp(18rem, 100dvh - 25rem, 30rem) 1fr / minmax(0, 1fr);
+    grid-template: auto clamp(18rem, 100dvh - 22.5rem, 26rem) 1fr / minmax(0, 1fr);
     gap: 0.5rem;
     height: auto;
     min-height: 100dvh;

@@ -3,6 +3,7 @@ import icons { Icon }
 import ../game
 import ../rules/routes { stops_per_trip }
 import ../rules/trip { Trip }
+import ./questions { ChangeQuestion, DriverQuestion }
 import ./scene { Scene }
 
 pub view Ride(trip: Trip) {
@@ -16,7 +17,9 @@ pub view Ride(trip: Trip) {
     <div class="panel">
       match trip.stop.stage {
         :listening => <Listening/>
-        else => <h2>"Who gets what?"</h2>
+        :giving_change => <ChangeQuestion/>
+        :paying_driver => <DriverQuestion/>
+        :marked(_) => <h2>"Done"</h2>
       }
     </div>
   </main>

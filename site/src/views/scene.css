@@ -22,7 +22,7 @@
 }
 .scene::before { left: calc(var(--street) - 130px); width: 130px; background: url(./street.svg) 0 0 / 130px 650px }
 .scene::after {
-  left: calc(var(--taxi-left) + var(--taxi-width) + 6cqw);
+  left: calc(var(--taxi-left) + var(--taxi-width) + 27cqw);
   width: 6px;
   background: linear-gradient(#ffffff1c 50%, transparent 0) 0 0 / 100% 130px;
 }
@@ -95,4 +95,32 @@
   color: #fff;
   font-size: 0.85em;
   font-weight: 800;
+}
+
+.pick, .sent {
+  width: auto;
+  padding: 0.5em 0.7em;
+  border: 2px solid transparent;
+  border-radius: 0.7em;
+  font-size: clamp(0.8rem, 3cqmin, 1.2rem);
+  font-weight: 700;
+  white-space: nowrap;
+}
+.pick { display: block; min-width: 7.6em; border-color: #ffffff30; background: var(--panel); text-align: center }
+.pick::first-letter { text-transform: uppercase }
+.pick:hover { border-color: var(--yellow) }
+.pick[aria-pressed="true"] { border-color: var(--yellow); background: var(--yellow); color: var(--ink) }
+
+/* A tap anywhere along the lane picks its row, including on the passengers. */
+.pick::after { content: ""; position: absolute; inset: 0 }
+
+.sent {
+  position: relative;
+  display: flex;
+  align-items: center;
+  gap: 0.3em;
+  margin-left: 0.4em;
+  background: var(--chalk);
+  color: var(--ink);
+  animation: pop 0.18s ease-out;
 }

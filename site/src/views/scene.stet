@@ -1,17 +1,36 @@
 // The road, the taxi, and a lane beside each row for whatever that row has to say.
+import icons { Icon }
+import ../answer
 import ../game
 import ../rules/call { Call, Row }
-import ../rules/money { rands }
+import ../rules/money { Amount, rands }
 import ../rules/trip { Trip }
+import ./keypad { focus_amount }
 import ./taxi { Taxi }
 
 pub view Scene(trip: Trip) {
   <section class="scene" class.moving={game.is_moving} aria-label="The taxi">
     <p class="fare">"Fare " <strong>{rands(trip.fare)}</strong> " each"</p>
-    <div class="taxi"><Taxi call={game.turn?.call} lit_row={game.turn?.call.row}/></div>
+    <div class="taxi">
+      <Taxi
+        call={game.turn?.call}
+        lit_row={if game.is_listening { game.turn?.call.row } else { answer.row }}
+      />
+    </div>
     <div class="lanes" aria-live={if game.is_listening { "assertive" } else { "off" }}>
       for row in Row.all key row.name {
-        <div class="lane"><Shouts row={row}/></div>
+        <div class="lane">
+          match trip.stop.stage {
+            :listening => <Shouts row={row}/>
+            :giving_change => <RowPicker row={row} sent={trip.stop.sent.get(row)}/>
+            :paying_driver => if row == :front {
+              <p class="bubble">
+                <span class="caller">"Driver"</span><br/>"Gaatjie! How much is mine?"
+              </p>
+            }
+            :marked(_) => {}
+          }
+        </div>
       }
     </div>
   </section>
@@ -34,4 +53,31 @@ view CallBubble(call: Call) {
       }
     </p>
   </div>
+}
+
+view RowPicker(row: Row, sent: Amount?) {
+  <button
+    class="plain pick"
+    aria-pressed={answer.row == row}
+    on.click={
+      answer.choose(row)
+      focus_amount()
+    }
+  >
+    {row.label}
+  </button>
+  if sent is some(amount) {
+    <button
+      class="plain sent"
+      aria-label="Take back {rands(amount)} from the {row.label}"
+      title="Take it back"
+      on.click={
+        game.take_back(row)
+        focus_amount()
+      }
+    >
+      {rands(amount)}
+      <Icon name={icons.x}/>
+    </button>
+  }
 }

@@ -70,6 +70,11 @@ pub fn tell_driver(total: Amount?) {
   if edit @trip is some(trip) { _ = trip.stop.tell_driver(total) }
 }
 
+pub fn drive_on() {
+  if @trip?.is_at_last_stop() == true { return leave_trip() }
+  if edit @trip is some(trip) { trip.drive_on(Progress {}) }
+}
+
 // After a pause, the call that was cut short is shown again from its start.
 task play_turn {
   run while @is_moving

@@ -64,3 +64,35 @@ pub fn listen(tab: BrowserTab) -> List<Heard> {
 
   calls
 }
+
+// Sends each row whatever `choose` says, if anything, and does the same for a latecomer.
+pub fn give_change(tab: BrowserTab, choose: fn(Int, Heard) -> (Text, Int)?) -> List<Heard> {
+  var calls = listen(tab), index = 0
+  while index < calls.size {
+    if choose(index, calls[index]) is some((row, cents)) { send(tab, row, cents) }
+    calls.extend(listen(tab))
+    index += 1
+  }
+
+  tab.click("That’s everyone")
+  calls
+}
+
+pub fn fares_in(calls: [Heard]) -> Int { calls.sum(call => call.people * call.fare) }
+
+pub fn tell_driver(tab: BrowserTab, cents: Int) {
+  tab.type("The driver’s total", typed(cents))
+  tab.click("Tell him")
+  wait(1s)
+}
+
+// Gets the driver's total right, and every row's change but the first, which `spoil` decides.
+pub fn play_stop(tab: BrowserTab, spoil: fn(Heard) -> (Text, Int)?) -> List<Heard> {
+  calls = give_change(tab, (index, call) => if index == 0 { spoil(call) } else { rightly(call) })
+  tell_driver(tab, fares_in(calls))
+  calls
+}
+
+pub fn rightly(call: Heard) -> (Text, Int)? { (call.row, call.change()) }
+
+pub fn written(cents: Int) -> Text { "R{typed(cents)}".replace(".00", "") }

@@ -4,6 +4,7 @@ import ../game
 import ../rules/routes { stops_per_trip }
 import ../rules/trip { Trip }
 import ./questions { ChangeQuestion, DriverQuestion }
+import ./review { DriveOn, Review }
 import ./scene { Scene }
 
 pub view Ride(trip: Trip) {
@@ -19,7 +20,10 @@ pub view Ride(trip: Trip) {
         :listening => <Listening/>
         :giving_change => <ChangeQuestion/>
         :paying_driver => <DriverQuestion/>
-        :marked(_) => <h2>"Done"</h2>
+        :marked(marking) => {
+          <Review trip={trip} marking={marking}/>
+          <DriveOn trip={trip}/>
+        }
       }
     </div>
   </main>

@@ -83,6 +83,7 @@
 
 @keyframes pop { from { scale: 0.7; opacity: 0 } }
 
+.reaction { --paper: var(--tone) }
 .heckle { --paper: #f7a8cb; rotate: -2deg }
 
 .caller { color: #5a5d6b; font-size: 0.75em; letter-spacing: 0.08em; text-transform: uppercase }

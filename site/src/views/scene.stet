@@ -3,9 +3,13 @@ import icons { Icon }
 import ../answer
 import ../game
 import ../rules/call { Call, Row }
+import ../rules/change { mistake_in }
+import ../rules/marking { Mark }
 import ../rules/money { Amount, rands }
 import ../rules/trip { Trip }
+import ../rules/wording
 import ./keypad { focus_amount }
+import ./review { tone_of }
 import ./taxi { Taxi }
 
 pub view Scene(trip: Trip) {
@@ -28,7 +32,10 @@ pub view Scene(trip: Trip) {
                 <span class="caller">"Driver"</span><br/>"Gaatjie! How much is mine?"
               </p>
             }
-            :marked(_) => {}
+            :marked(marking) => if marking.marks.first_where(mark => mark.row == row)
+                is some(mark) {
+              <Reaction mark={mark}/>
+            }
           }
         </div>
       }
@@ -53,6 +60,12 @@ view CallBubble(call: Call) {
       }
     </p>
   </div>
+}
+
+view Reaction(mark: Mark) {
+  <p class="bubble reaction {tone_of(mistake_in(mark.verdict), is_right: mark.verdict == :right)}">
+    {wording.reaction(mark)}
+  </p>
 }
 
 view RowPicker(row: Row, sent: Amount?) {

@@ -1,0 +1,82 @@
+// Puts a marking into words: what each row shouts, and what went wrong.
+import ./call { Call, Row }
+import ./marking { Mark, Marking }
+import ./money { rands }
+
+fn count_people(count: Int) -> Text { count.with_noun("person", "people") }
+
+fn how_far_out(given: Int, right: Int) -> Text {
+  if given < right { "{rands(right - given)} short" } else { "{rands(given - right)} too much" }
+}
+
+pub fn working(call: Call) -> Text {
+  fares = if call.people == 1 { rands(call.fare) } else { "{call.people} × {rands(call.fare)}" }
+  "{rands(call.handed())} − {fares} = {rands(call.change())}"
+}
+
+// The right answer needs no explanation, so that's empty.
+pub fn explain(mark: Mark) -> Text {
+  amount = mark.sent else 0
+  sent = "You sent {rands(amount)}"
+  match mark.verdict {
+    :right => ""
+    :bad_sum => "{sent}, which is {how_far_out(amount, mark.call?.change() else 0)}."
+    :miscounted(counted) => "{sent}, which would be right for {count_people(counted)}."
+    :wrong_note(assumed) => "{sent}, which would be right from {assumed.words}."
+    :wrong_row(owner) => "{sent}, which is the {owner.label}’s change."
+    :sent_elsewhere(receiver) => "Your sum was right, but it went to the {receiver.label}."
+    :forgotten => "You sent nothing back."
+    :not_owed => "{sent}, but nobody here was owed anything."
+  }
+}
+
+pub fn explain_total(marking: Marking) -> Text {
+  total = marking.total else 0
+  said = "You said {rands(total)}"
+  match marking.total_verdict {
+    :right => ""
+    :follows_on => "{said}, which follows from the change that you sent."
+    :miscounted(counted) => "{said}, which would be right for {count_people(counted)}."
+    :lost_count => "You lost count."
+    :bad_sum => "{said}, which is {how_far_out(total, marking.books.fares)}."
+  }
+}
+
+pub fn total_working(marking: Marking, fare: Int) -> Text {
+  people = marking.marks.sum(mark => mark.call?.people else 0)
+  "{people} × {rands(fare)} = {rands(marking.books.fares)}"
+}
+
+table thanks_from(row: Row) -> Str {
+  :front  => "Dankie, my kind."
+  :first  => "Enkosi!"
+  :second => "Sharp sharp!"
+  :third  => "Shukran!"
+  :back   => "Lekker, thanks!"
+}
+
+pub fn reaction(mark: Mark) -> Text {
+  call = mark.call else return "What’s this for?"
+  match mark.verdict {
+    :right => thanks_from(mark.row)
+    :bad_sum => "This is {how_far_out(mark.sent else 0, call.change())}!"
+    :miscounted(counted) => "I paid for {call.people}, not {counted}!"
+    :wrong_note(_) => "I gave you {call.tender.words}!"
+    :wrong_row(_) | :not_owed => "This isn’t mine!"
+    :sent_elsewhere(_) => "Hey, that’s my change!"
+    :forgotten => "Gaatjie! My change?"
+  }
+}
+
+pub fn headline(marking: Marking) -> Str {
+  match (marking.counts_against(:sums), marking.counts_against(:memory)) {
+    (false, false) => "Right to the cent"
+    (true, false) => "You remembered, but a sum slipped"
+    (false, true) => if marking.has_good_sum() {
+      "Good sums, but memory slipped"
+    } else {
+      "Memory slipped"
+    }
+    (true, true) => "A slip of each kind"
+  }
+}

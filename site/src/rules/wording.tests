@@ -1,0 +1,40 @@
+import ./marking { mark }
+import ./money { Amount }
+import ./samples { back_call, sent_in_rands, two_calls }
+
+// The back row paid for three with R100, and is owed R64. The driver should hold R60.
+fn words_for(row: Row, amounts: [(Row, Int)]) -> (Text, Text) {
+  marks = mark(two_calls, sent_in_rands(amounts), 6000).marks
+  marked = marks.first_where(it => it.row == row) else panic("not marked")
+  (reaction(marked), explain(marked))
+}
+
+fn total_words(total: Amount?) -> Text {
+  explain_total(mark(two_calls, sent_in_rands([(:back, 63), (:first, 26)]), total))
+}
+
+test "the working is written out" {
+  expect working(back_call) == "R100 − 3 × R12 = R64"
+  expect working(Call { ..back_call, people: 1, fare: 2150 }) == "R100 − R21.50 = R78.50"
+  expect total_working(mark(two_calls, sent_in_rands([(:front, 1)]), none), 1200) == "5 × R12 = R60"
+}
+
+test "each row's mistake is put in words" {
+  expect words_for(:back, [(:back, 54)])
+    == ("This is R10 short!", "You sent R54, which is R10 short.")
+  expect words_for(:back, [(:back, 65)]).1 == "You sent R65, which is R1 too much."
+  expect words_for(:back, [(:back, 88)])
+    == ("I paid for 3, not 1!", "You sent R88, which would be right for 1 person.")
+  expect words_for(:back, [(:back, 14)])
+    == ("I gave you a hundred!", "You sent R14, which would be right from fifty.")
+  expect words_for(:first, [(:first, 64)]).1 == "You sent R64, which is the back row’s change."
+  expect words_for(:back, [(:first, 64)]).1 == "Your sum was right, but it went to the first row."
+  expect words_for(:front, [(:front, 7)]).1 == "You sent R7, but nobody here was owed anything."
+}
+
+test "each mistake in the driver's total is put in words" {
+  expect total_words(6100) == "You said R61, which follows from the change that you sent."
+  expect total_words(4800) == "You said R48, which would be right for 4 people."
+  expect total_words(5950) == "You said R59.50, which is R0.50 short."
+  expect total_words(none) == "You lost count."
+}

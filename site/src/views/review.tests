@@ -1,0 +1,68 @@
+import test_tabs { BrowserTab, css, wait }
+import ../player { fares_in, give_change, listen, play_stop, rightly, start, text_of, written }
+
+with test_tabs
+
+fn faults(tab: BrowserTab) -> List<Text> {
+  tab.texts(css(".verdict")).filter(verdict => verdict != "Right").sorted()
+}
+
+test "a clean stop shows every call's working, and books that balance" {
+  tab = start()
+  calls = play_stop(tab, rightly)
+  expect tab.is_visible("Right to the cent") and faults(tab) == []
+  expect tab.count(css(".result")) == calls.size + 1 and tab.count(css(".reaction")) == calls.size
+  for call in calls {
+    result =
+      tab.texts(css(".result")).filter(text => text.lower_ascii().starts_with(call.row)).join("")
+    expect result.contains("{written(call.handed)} − ")
+    expect result.ends_with("{written(call.fare)} = {written(call.change())}")
+  }
+
+  (handed, fares) = (calls.sum(call => call.handed), fares_in(calls))
+  people = calls.sum(call => call.people)
+  expect tab.texts(css(".working")).last()
+    == "{people} × {written(calls[0].fare)} = {written(fares)}"
+  expect text_of(tab, ".books")
+    == "{written(handed)} came forward = {written(fares)} in fares + {written(handed - fares)} in change"
+  expect tab.attribute(css(".bar .fares"), "style")?.contains("flex-grow: {fares}") == true
+  expect tab.attribute(css(".bar .owed"), "style")?.contains("flex-grow: {handed - fares}") == true
+}
+
+test "wrong subtraction is called a bad sum" {
+  tab = start()
+  _ = play_stop(tab, call => (call.row, call.change() - 50))
+  expect faults(tab) == ["Bad sum"] and tab.is_visible("You remembered, but a sum slipped")
+  expect text_of(tab, ".reaction.tone-sums") == "This is R0.50 short!"
+}
+
+test "change for the wrong number of people is called a miscount" {
+  tab = start()
+  _ = play_stop(tab, call => (call.row, call.handed - (3 - call.people) * call.fare))
+  expect faults(tab) == ["Miscounted group"] and tab.is_visible("Good sums, but memory slipped")
+}
+
+test "a row that gets nothing is called forgotten" {
+  tab = start()
+  calls = play_stop(tab, _ => none)
+  expect faults(tab) == ["Forgotten"]
+  expect text_of(tab, ".result.tone-memory .who") == calls[0].row
+}
+
+test "a lost count is forgotten too, and the books are shown all the same" {
+  tab = start()
+  calls = give_change(tab, (_, call) => rightly(call))
+  tab.click("I’ve lost count")
+  expect faults(tab) == ["Forgotten"] and tab.is_visible("You lost count.")
+  expect text_of(tab, ".books b.fares") == written(fares_in(calls))
+}
+
+test "a second press of Enter doesn't skip the review, but a later one drives on" {
+  tab = start()
+  _ = give_change(tab, (_, call) => rightly(call))
+  for key in ["1", "enter", "enter"] { tab.press(key) }
+  expect faults(tab) == ["Bad sum"]
+  wait(1s)
+  tab.press("enter")
+  expect text_of(tab, "[aria-current=step]") == "Bo-Kaap" and not listen(tab).is_empty()
+}

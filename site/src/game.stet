@@ -5,6 +5,7 @@ import ./rules/money { Amount }
 import ./rules/pace { Pace }
 import ./rules/progress { Progress }
 import ./rules/trip { Trip }
+import ./saved
 
 // The wait before a call, and the longer one in which the player finds the taxi on the screen.
 const gap_between_calls = 400ms
@@ -15,6 +16,9 @@ type Cue = quiet | calling | interrupted
 
 pub var trip: Trip? = none
 pub var is_paused = false
+
+// The levels as they stood before the latest stop was marked.
+pub var progress_before = Progress {}
 var cue = Cue.quiet
 var turns_finished = 0
 
@@ -30,7 +34,7 @@ pub live turn: Turn? = if @is_moving and @cue != :quiet {
 pub live heckle = if @cue == :interrupted { @turn?.heckle } else { none }
 
 pub fn start_trip() {
-  @trip = Trip(Random.below(1_000_000_000), Progress {})
+  @trip = Trip(Random.below(1_000_000_000), saved.progress)
   @is_paused = false
 }
 
@@ -67,12 +71,15 @@ pub fn return_to_change() {
 }
 
 pub fn tell_driver(total: Amount?) {
-  if edit @trip is some(trip) { _ = trip.stop.tell_driver(total) }
+  if edit @trip is some(trip) and trip.stop.tell_driver(total) is some(marking) {
+    @progress_before = saved.progress
+    saved.record(marking)
+  }
 }
 
 pub fn drive_on() {
   if @trip?.is_at_last_stop() == true { return leave_trip() }
-  if edit @trip is some(trip) { trip.drive_on(Progress {}) }
+  if edit @trip is some(trip) { trip.drive_on(saved.progress) }
 }
 
 // After a pause, the call that was cut short is shown again from its start.

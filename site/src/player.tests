@@ -1,5 +1,5 @@
 // Plays the page as a person would. It knows only what the screen has shown, and does its own sums.
-import test_tabs { BrowserTab, css, open_tab, wait }
+import test_tabs { BrowserTab, css, open_blank_tab, open_tab, wait }
 
 pub data Heard { row: Text, people: Int, handed: Int, fare: Int }
 
@@ -32,6 +32,20 @@ pub fn text_of(tab: BrowserTab, selector: Str) -> Text { tab.texts(css(selector)
 
 pub fn start() -> BrowserTab {
   tab = open_tab("/")
+  tab.click("Start a trip")
+  tab
+}
+
+// Opens the page for someone who has played before. The levels are given in steps.
+pub fn open_with(sums: Int, memory: Int) -> BrowserTab {
+  tab = open_blank_tab()
+  tab.store(:local, "back-row.logbook", "\{\"progress\":\{\"sums\":{sums},\"memory\":{memory}}}")
+  tab.visit("/")
+  tab
+}
+
+pub fn start_with(sums: Int, memory: Int) -> BrowserTab {
+  tab = open_with(sums, memory)
   tab.click("Start a trip")
   tab
 }

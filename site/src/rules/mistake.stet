@@ -1,3 +1,5 @@
+import json { Json }
+
 // The two things that the drill trains. Each has a level of its own.
 pub table Skill | label: Str {
   sums          | "Sums"
@@ -13,3 +15,5 @@ pub table Mistake | label: Str         | skill: Skill {
   wrong_row       | "Wrong row"        | :memory
   forgotten       | "Forgotten"        | :memory
 }
+
+pub Mistake is Json

@@ -47,3 +47,5 @@ li[aria-current="step"]::before { background: currentColor; box-shadow: 0 0 0 4p
   h1 { font-size: 1rem }
   .panel { padding: 0.75rem }
 }
+
+@media (max-width: 44rem), (max-height: 42rem) { .standing { display: none } }

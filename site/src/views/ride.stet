@@ -3,6 +3,7 @@ import icons { Icon }
 import ../game
 import ../rules/routes { stops_per_trip }
 import ../rules/trip { Trip }
+import ./meters { Meters }
 import ./questions { ChangeQuestion, DriverQuestion }
 import ./review { DriveOn, Review }
 import ./scene { Scene }
@@ -22,9 +23,11 @@ pub view Ride(trip: Trip) {
         :paying_driver => <DriverQuestion/>
         :marked(marking) => {
           <Review trip={trip} marking={marking}/>
+          <Meters before={game.progress_before}/>
           <DriveOn trip={trip}/>
         }
       }
+      if trip.stop.stage is not :marked(_) { <div class="standing"><Meters/></div> }
     </div>
   </main>
 }

@@ -1,0 +1,74 @@
+import test_tabs { BrowserTab, css, open_tab }
+import ./player {
+  Heard, fares_in, give_change, listen, play_stop, rightly, start, start_with, tell_driver, text_of,
+}
+
+with test_tabs
+
+// Returns each ladder's lit steps, counted from 0 as they are when saved.
+fn steps(tab: BrowserTab) -> (Int, Int) {
+  (tab.count(css(".tone-sums .reached")) - 1, tab.count(css(".tone-memory .reached")) - 1)
+}
+
+test "two clean stops raise both levels, and the next stop has one more debt" {
+  tab = start()
+  expect text_of(tab, ".level") == "level 1 | 2 open debts"
+  _ = play_stop(tab, rightly)
+  expect text_of(tab, ".move") == "▲ Up a step | ▲ Up a step"
+  tab.click("Next stop")
+  _ = play_stop(tab, rightly)
+  expect text_of(tab, ".move") == "▲ Up a level | ▲ Up a level"
+  expect text_of(tab, ".level") == "level 2 | 3 open debts"
+  tab.click("Next stop")
+  expect listen(tab).size == 3
+}
+
+test "a bad sum lowers the sums while the memory goes on up" {
+  tab = start_with(6, 2)
+  _ = play_stop(tab, call => (call.row, call.change() + 50))
+  expect steps(tab) == (5, 3) and text_of(tab, ".move") == "▼ Down a level | ▲ Up a step"
+}
+
+test "the right change at the wrong row lowers the memory and not the sums" {
+  tab = start_with(6, 8)
+  calls = listen(tab)
+  expect calls.size == 5
+  for index, call in calls { player.send(tab, calls[(index + 1) % 5].row, call.change()) }
+  tab.click("That’s everyone")
+  tell_driver(tab, fares_in(calls))
+  expect tab.count(css(".verdict", text: "Wrong row")) == 5
+  expect steps(tab) == (7, 7) and text_of(tab, ".level") == "level 4 | 4 open debts"
+}
+
+test "asking again holds the memory where it is" {
+  tab = start()
+  _ = listen(tab)
+  tab.click("Say again?")
+  _ = play_stop(tab, rightly)
+  expect text_of(tab, ".move") == "▲ Up a step | Stays put"
+}
+
+test "the hardest sums can be answered to the cent" {
+  tab = start_with(15, 9)
+  _ = play_stop(tab, rightly)
+  expect tab.is_visible("Right to the cent") and steps(tab) == (15, 9)
+}
+
+test "the levels outlast a reload" {
+  tab = start()
+  _ = play_stop(tab, rightly)
+  tab.reload()
+  tab.click("Start a trip")
+  expect steps(tab) == (1, 3)
+}
+
+test "stops that are played in two tabs at once both count" {
+  (one, other) = (start(), open_tab("/"))
+  calls = give_change(one, (_, call) => rightly(call))
+  other.click("Start a trip")
+  _ = play_stop(other, rightly)
+  tell_driver(one, fares_in(calls))
+  expect steps(one) == (2, 4) and steps(other) == (2, 4)
+}
+
+test "saved levels that make no sense are set aside" { expect steps(start_with(99, -1)) == (0, 2) }

@@ -1,0 +1,52 @@
+// The two ladders, side by side.
+import ../rules/mistake { Skill }
+import ../rules/progress { Progress, steps_per_level, top_level }
+import ../saved
+
+// With `before`, each meter also says how it has moved since then.
+pub view Meters(before: Progress? = none) {
+  <div class="meters">
+    for skill in Skill.all key skill.name {
+      <div class="meter tone-{skill.name}">
+        <p>
+          <strong>{skill.label}</strong>" "
+          <span class="level">{level_in_words(saved.progress, skill)}</span>
+        </p>
+        <Ladder skill={skill}/>
+        if before is some(earlier) {
+          <p class="move">{move_in_words(earlier, saved.progress, skill)}</p>
+        }
+      </div>
+    }
+  </div>
+}
+
+pub view Ladder(skill: Skill) {
+  <div class="ladder" aria-hidden="true">
+    for step in 0..top_level(skill) * steps_per_level {
+      <span class.reached={step <= saved.progress.step(skill)}></span>
+    }
+  </div>
+}
+
+pub fn level_in_words(progress: Progress, skill: Skill) -> Text {
+  match skill {
+    :sums => "level {progress.sums_level()}"
+    :memory => progress.debts().with_noun("open debt", "open debts")
+  }
+}
+
+fn move_in_words(before: Progress, after: Progress, skill: Skill) -> Text {
+  levels = after.level(skill) - before.level(skill)
+  steps = after.step(skill) - before.step(skill)
+  if steps == 0 { return "Stays put" }
+  distance = if levels == 0 {
+    "a step"
+  } else if levels.abs() == 1 {
+    "a level"
+  } else {
+    "{levels.abs()} levels"
+  }
+
+  if steps > 0 { "▲ Up {distance}" } else { "▼ Down {distance}" }
+}

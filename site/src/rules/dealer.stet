@@ -48,10 +48,13 @@ fn needs_every_note(call: Call) -> Bool {
   call.tender.notes().all(note => call.change() < note * 100)
 }
 
-// Two rows that are owed the same would hide a mix-up, so that's avoided whenever it can be.
+// Two rows that are owed the same would hide a mix-up. With two that paid with the same money, a
+// miscount can look like a mix-up. So each is avoided whenever it can be.
 fn choose_call(edit rng: Rng, possible: [Call], earlier: [Turn]) -> Call {
   distinct = possible.filter(call => earlier.all(turn => turn.call.change() != call.change()))
-  rng.choice(distinct) else rng.choice(possible) else panic("Every route takes a R50 note.")
+  clearest = distinct.filter(call => earlier.all(turn => turn.call.tender != call.tender))
+  choice = rng.choice(clearest) else rng.choice(distinct) else rng.choice(possible)
+  choice else panic("Every route takes a R50 note.")
 }
 
 // The heckler sits at least two rows away, so that their words never cover the call.

@@ -71,3 +71,11 @@ test "nobody pays with a note that they could have kept" {
     "Two from forty", "Two from fifty", "Two from a hundred",
   ]
 }
+
+test "of two debts, each is paid with different money" (seed: Int, progress: Progress) {
+  var rng = random.new(seed)
+  for fare in route_at(progress.sums_level()).fares {
+    turns = deal(edit rng, progress.with_level(:memory, 2), fare).turns
+    expect turns[0].call.tender != turns[1].call.tender
+  }
+}

@@ -31,6 +31,9 @@ button.primary { background: var(--yellow); color: var(--ink); font-weight: 700 
 button.primary:hover { background: #ffd65c }
 button.large { min-height: 3.1rem; padding-inline: 1.4rem; font-size: 1.1rem }
 
+.sheet { display: grid; align-content: start; gap: 1rem; padding: 1.25rem; border-radius: 20px; background: var(--panel) }
+.sheet h2 { font-size: 1.15rem }
+
 /* Whatever belongs to one skill has that skill's color, on every screen. */
 .tone-sums { --tone: var(--sums) }
 .tone-memory { --tone: var(--memory) }

@@ -15,6 +15,7 @@ const gap_at_start = 1s
 type Cue = quiet | calling | interrupted
 
 pub var trip: Trip? = none
+pub var has_arrived = false
 pub var is_paused = false
 
 // The levels as they stood before the latest stop was marked.
@@ -35,6 +36,7 @@ pub live heckle = if @cue == :interrupted { @turn?.heckle } else { none }
 
 pub fn start_trip() {
   @trip = Trip(Random.below(1_000_000_000), saved.progress)
+  @has_arrived = false
   @is_paused = false
 }
 
@@ -78,8 +80,10 @@ pub fn tell_driver(total: Amount?) {
 }
 
 pub fn drive_on() {
-  if @trip?.is_at_last_stop() == true { return leave_trip() }
-  if edit @trip is some(trip) { trip.drive_on(saved.progress) }
+  if edit @trip is some(trip) {
+    @has_arrived = trip.is_at_last_stop() and trip.stop.stage is :marked(_)
+    trip.drive_on(saved.progress)
+  }
 }
 
 // After a pause, the call that was cut short is shown again from its start.

@@ -12,6 +12,7 @@ import ./stop { Stop }
 pub type Trip {
   pub readonly route: Route,
   pub readonly fare: Fare,
+  pub readonly started_at: Progress,
   pub stop: Stop,
   pub readonly earlier: List<Stop>,
   rng: Rng,
@@ -24,7 +25,7 @@ pub fn Trip.new(seed: Int, progress: Progress) -> Trip {
   route = route_at(progress.sums_level())
   fare = rng.choice(route.fares) else panic("Every route has a fare.")
   stop = Stop(deal(edit rng, progress, fare))
-  Trip { route, fare, stop, earlier: [], rng }
+  Trip { route, fare, started_at: progress, stop, earlier: [], rng }
 }
 
 pub fn Trip.is_at_last_stop(self) -> Bool { @earlier.size == stops_per_trip - 1 }

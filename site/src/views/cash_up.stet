@@ -1,0 +1,51 @@
+// The end of a trip.
+import ../game
+import ../rules/advice { advice_for, commonest }
+import ../rules/money { rands }
+import ../rules/routes { route_at }
+import ../rules/trip { Trip }
+import ../saved
+import ./books { BooksBar }
+import ./meters { Meters }
+import ./tally { Tally }
+
+pub view CashUp(trip: Trip) {
+  live markings = trip.markings()
+  live debts = @markings.flat_map(marking => marking.marks).filter(mark => mark.call is not none)
+  live totals_right = @markings.count(marking => marking.total_verdict == :right)
+
+  <main class="cash-up">
+    <header>
+      <p class="muted">"Last stop, everybody out"</p>
+      <h1 tabindex="-1" autofocus>{trip.route.destination()}</h1>
+    </header>
+    <section class="sheet whole">
+      <dl class="figures">
+        <div><dt>"The driver’s takings"</dt><dd>{rands(trip.books().fares)}</dd></div>
+        <div>
+          <dt>"Debts paid right"</dt>
+          <dd>"{@debts.count(mark => mark.verdict == :right)} of {@debts.size}"</dd>
+        </div>
+        <div><dt>"Totals right"</dt><dd>"{@totals_right} of {@markings.size}"</dd></div>
+      </dl>
+      <BooksBar books={trip.books()}/>
+    </section>
+    <section class="sheet">
+      <h2>"What went wrong"</h2>
+      <Tally mistakes={trip.mistakes()}/>
+    </section>
+    <section class="sheet">
+      <h2>"Where you stand"</h2>
+      <Meters before={trip.started_at}/>
+      <p class="advice">{advice_for(commonest(trip.mistakes()))}</p>
+    </section>
+    <footer>
+      <button class="primary large" on.click={if event.click_count < 2 { game.start_trip() }}>
+        "Next trip: {route_at(saved.progress.sums_level()).destination()}"
+      </button>
+      <button class="large" on.click={if event.click_count < 2 { game.leave_trip() }}>
+        "Back to the rank"
+      </button>
+    </footer>
+  </main>
+}

@@ -7,7 +7,7 @@ test "a call shows for a few seconds, and is gone before any change is asked for
   tab = start()
   wait(1100ms)
   first = call_on_screen(tab) else panic("no call")
-  wait(3s)
+  wait(3800ms)
   expect call_on_screen(tab) == first
   wait(200ms)
   expect call_on_screen(tab) is none

@@ -2,7 +2,6 @@
 import ./rules/call { Row }
 import ./rules/dealer { Turn }
 import ./rules/money { Amount }
-import ./rules/pace { Pace }
 import ./rules/progress { Progress }
 import ./rules/trip { Trip }
 import ./saved
@@ -89,16 +88,16 @@ pub fn drive_on() {
 // After a pause, the call that was cut short is shown again from its start.
 task play_turn {
   run while @is_moving
-  restart on @turns_finished
+  restart on @turns_finished, saved.pace
 
   @cue = :quiet
   is_first = @trip?.stop.earshot.heard.size == 0
   await sleep(if is_first { gap_at_start } else { gap_between_calls })
   @cue = :calling
-  time = Pace.weekday.call_time else return
-  await sleep(time * 2 / 5)
+  before_heckle = (saved.pace.call_time else 3s) * 2 / 5
+  await sleep(before_heckle)
   @cue = :interrupted
-  await sleep(time * 3 / 5)
+  await sleep((saved.pace.call_time else return) - before_heckle)
   finish_turn()
 }
 

@@ -1,11 +1,25 @@
 // What the browser keeps for the player.
+import json { Json }
 import storage
 import ./rules/logbook { Logbook }
 import ./rules/marking { Marking }
+import ./rules/mistake { Skill }
+import ./rules/pace { Pace }
+
+data Preferences { pace: Pace = :weekday }
+Preferences is Json
 
 live logbook = storage.slot("back-row.logbook", Logbook {})
+live preferences = storage.slot("back-row.preferences", Preferences {})
 
 pub live progress = @logbook.value.progress
 pub live entries = @logbook.value.entries
+pub live pace = @preferences.value.pace
 
 pub fn record(marking: Marking) { @logbook.change(it => it.record(marking)) }
+
+pub fn choose_level(skill: Skill, level: Int) {
+  @logbook.change(it => it.progress = it.progress.with_level(skill, level))
+}
+
+pub fn choose_pace(pace: Pace) { @preferences.change(it => it.pace = pace) }

@@ -3,6 +3,7 @@ import ../game
 import ../rules/routes { route_at }
 import ../saved
 import ./poster { Poster }
+import ./settings { Settings }
 
 pub view Rank() {
   <Poster destination={route_at(saved.progress.sums_level()).destination()}>
@@ -15,6 +16,7 @@ pub view Rank() {
   </Poster>
   <main class="rank">
     <HowToPlay/>
+    <Settings/>
   </main>
 }
 

@@ -3,6 +3,7 @@ import icons { Icon }
 import ../game
 import ../rules/routes { stops_per_trip }
 import ../rules/trip { Trip }
+import ../saved
 import ./meters { Meters }
 import ./questions { ChangeQuestion, DriverQuestion }
 import ./review { DriveOn, Review }
@@ -52,8 +53,12 @@ view Listening() {
       if game.is_paused { "Pulled over" } else { "Money’s coming forward" }
     </h2>
     <p class="muted">"Remember the row, how many people, and what they paid with."</p>
-    <button autofocus on.click={game.set_paused(not game.is_paused)}>
-      if game.is_paused { "Carry on" } else { "Pause" }
-    </button>
+    if game.is_paused {
+      <button class="large" autofocus on.click={game.set_paused(false)}>"Carry on"</button>
+    } else if saved.pace == :own {
+      <button class="primary large" autofocus on.click={game.finish_turn()}>"Got it"</button>
+    } else {
+      <button class="large" autofocus on.click={game.set_paused(true)}>"Pause"</button>
+    }
   </div>
 }

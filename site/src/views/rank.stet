@@ -2,6 +2,7 @@
 import ../game
 import ../rules/routes { route_at }
 import ../saved
+import ./history { History }
 import ./poster { Poster }
 import ./settings { Settings }
 
@@ -17,6 +18,7 @@ pub view Rank() {
   <main class="rank">
     <HowToPlay/>
     <Settings/>
+    if not saved.entries.is_empty() { <History/> }
   </main>
 }
 

@@ -40,18 +40,30 @@ test "the right change at the wrong row lowers the memory and not the sums" {
   expect steps(tab) == (7, 7) and text_of(tab, ".level") == "level 4 | 4 open debts"
 }
 
+test "a mix-up holds the sums even beside a bad sum, and the page says why" {
+  tab = start_with(6, 8)
+  calls = listen(tab)
+  player.send(tab, calls[1].row, calls[0].change())
+  player.send(tab, calls[2].row, calls[2].change() + 50)
+  tab.click("That’s everyone")
+  tell_driver(tab, fares_in(calls))
+  expect tab.is_visible("Bad sum") and tab.is_visible("Still waiting") and steps(tab) == (6, 7)
+  expect text_of(tab, ".move") == "Held: rows were mixed up | ▼ Down a level"
+}
+
 test "asking again holds the memory where it is" {
   tab = start()
   _ = listen(tab)
   tab.click("Say again?")
   _ = play_stop(tab, rightly)
-  expect text_of(tab, ".move") == "▲ Up a step | Stays put"
+  expect text_of(tab, ".move") == "▲ Up a step | Held: you asked again"
 }
 
 test "the hardest sums can be answered to the cent" {
   tab = start_with(15, 9)
   _ = play_stop(tab, rightly)
   expect tab.is_visible("Right to the cent") and steps(tab) == (15, 9)
+  expect text_of(tab, ".move") == "Already at the top | Already at the top"
 }
 
 test "the levels outlast a reload" {

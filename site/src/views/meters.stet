@@ -1,10 +1,12 @@
 // The two ladders, side by side.
+import ../rules/marking { Marking }
 import ../rules/mistake { Skill }
-import ../rules/progress { Progress, steps_per_level, top_level }
+import ../rules/progress { Progress, move_for, steps_per_level, top_level }
 import ../saved
 
-// With `before`, each meter also says how it has moved since then.
-pub view Meters(before: Progress? = none) {
+// With `before`, each meter also says how it has moved since then. With `marking` as well, one that
+// hasn't moved says why.
+pub view Meters(before: Progress? = none, marking: Marking? = none) {
   <div class="meters">
     for skill in Skill.all key skill.name {
       <div class="meter tone-{skill.name}">
@@ -14,7 +16,9 @@ pub view Meters(before: Progress? = none) {
         </p>
         <Ladder skill={skill}/>
         if before is some(earlier) {
-          <p class="move">{move_in_words(earlier, saved.progress, skill)}</p>
+          <p class="move">
+            {move_in_words(earlier, saved.progress, skill) else reason_for_staying(skill, marking)}
+          </p>
         }
       </div>
     }
@@ -36,10 +40,10 @@ pub fn level_in_words(progress: Progress, skill: Skill) -> Text {
   }
 }
 
-fn move_in_words(before: Progress, after: Progress, skill: Skill) -> Text {
+fn move_in_words(before: Progress, after: Progress, skill: Skill) -> Text? {
   levels = after.level(skill) - before.level(skill)
   steps = after.step(skill) - before.step(skill)
-  if steps == 0 { return "Stays put" }
+  if steps == 0 { return none }
   distance = if levels == 0 {
     "a step"
   } else if levels.abs() == 1 {
@@ -49,4 +53,15 @@ fn move_in_words(before: Progress, after: Progress, skill: Skill) -> Text {
   }
 
   if steps > 0 { "▲ Up {distance}" } else { "▼ Down {distance}" }
+}
+
+fn reason_for_staying(skill: Skill, latest: Marking?) -> Text {
+  marking = latest else return "Where you started"
+  match move_for(skill, marking) {
+    :up => "Already at the top"
+    :down => "Already at the start"
+    :stay if skill == :memory => "Held: you asked again"
+    :stay if marking.has_mix_up() => "Held: rows were mixed up"
+    :stay => "Held: no sum to go by"
+  }
 }

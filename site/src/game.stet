@@ -5,6 +5,7 @@ import ./rules/money { Amount }
 import ./rules/progress { Progress }
 import ./rules/trip { Trip }
 import ./saved
+import ./voice { Voice }
 
 // The wait before a call, and the longer one in which the player finds the taxi on the screen.
 const gap_between_calls = 400ms
@@ -99,6 +100,13 @@ task play_turn {
   @cue = :interrupted
   await sleep((saved.pace.call_time else return) - before_heckle)
   finish_turn()
+}
+
+task say_call {
+  run while saved.is_spoken
+  restart on @turn
+
+  if @turn is some(turn) { Voice.say(turn.call.words()) } else { Voice.hush() }
 }
 
 // A call that plays in a hidden tab hasn't been shown to anyone.

@@ -6,7 +6,7 @@ import ./rules/marking { Marking }
 import ./rules/mistake { Skill }
 import ./rules/pace { Pace }
 
-data Preferences { pace: Pace = :weekday }
+data Preferences { pace: Pace = :weekday, is_spoken: Bool = false }
 Preferences is Json
 
 live logbook = storage.slot("back-row.logbook", Logbook {})
@@ -15,6 +15,7 @@ live preferences = storage.slot("back-row.preferences", Preferences {})
 pub live progress = @logbook.value.progress
 pub live entries = @logbook.value.entries
 pub live pace = @preferences.value.pace
+pub live is_spoken = @preferences.value.is_spoken
 
 pub fn record(marking: Marking) { @logbook.change(it => it.record(marking)) }
 
@@ -23,3 +24,5 @@ pub fn choose_level(skill: Skill, level: Int) {
 }
 
 pub fn choose_pace(pace: Pace) { @preferences.change(it => it.pace = pace) }
+
+pub fn set_spoken(is_spoken: Bool) { @preferences.change(it => it.is_spoken = is_spoken) }

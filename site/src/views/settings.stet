@@ -66,5 +66,14 @@ view PacePicker() {
         </button>
       }
     </div>
+    <label>
+      <input
+        type="checkbox"
+        role="switch"
+        checked={saved.is_spoken}
+        on.change={saved.set_spoken(checked)}
+      />
+      "Say the calls aloud"
+    </label>
   </section>
 }

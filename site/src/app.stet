@@ -7,6 +7,13 @@ import ./voice { BrowserVoice, Voice }
 
 with Voice = BrowserVoice {}
 
+// Each screen starts at its top, and a call never plays while the taxi is scrolled out of sight.
+task scroll_to_top {
+  restart on game.trip is none, game.has_arrived, game.is_listening
+
+  Window.scroll("html", 0, 0)
+}
+
 view Page() {
   <div class="dark" on.keydown={press_key(event)}>
     match game.trip {

@@ -55,6 +55,14 @@ table thanks_from(row: Row) -> Str {
   :back   => "Lekker, thanks!"
 }
 
+table reminder_from(row: Row) -> Str {
+  :front  => "And my change, my kind?"
+  :first  => "Uxolo, my change?"
+  :second => "Gaatjie! My change!"
+  :third  => "I’m still waiting here."
+  :back   => "You forgot the back row!"
+}
+
 pub fn reaction(mark: Mark) -> Text {
   call = mark.call else return "What’s this for?"
   match mark.verdict {
@@ -64,7 +72,7 @@ pub fn reaction(mark: Mark) -> Text {
     :wrong_note(_) => "I gave you {call.tender.words}!"
     :wrong_row(_) | :not_owed => "This isn’t mine!"
     :sent_elsewhere(_) => "Hey, that’s my change!"
-    :forgotten => "Gaatjie! My change?"
+    :forgotten => reminder_from(mark.row)
   }
 }
 

@@ -21,7 +21,7 @@ input { width: 100%; height: 3rem; padding: 0; border: 0; outline: 0; background
 .keys button { height: auto; min-height: 2.5rem; font-size: 1.4rem; font-weight: 600 }
 .keys :global(svg) { width: 1.4rem; height: 1.4rem }
 
-@media (max-width: 44rem) and (max-height: 52rem) {
+@media (max-width: 44rem) and (max-height: 52rem), (max-height: 36rem) {
   .keys { grid-template-columns: repeat(6, 1fr) }
   .keys button { min-height: 2.9rem; padding: 0 }
 }

@@ -3,7 +3,7 @@
   background:
     linear-gradient(var(--night), #2a2d38 12%, #2a2d38 60%, var(--night)) bottom / 100% var(--road) no-repeat,
     url(./skyline.svg) center bottom var(--road) / max(100%, 56rem) auto no-repeat,
-    linear-gradient(#191d3d, #4b2c66 40%, #c8566b 70%, #ffa45c 90%);
+    linear-gradient(#191d3d, #5a3070 32%, #c8566b 64%, #ffa45c 90%);
 }
 
 .inside {
@@ -11,7 +11,7 @@
   grid-template-columns: 1fr 1fr;
   gap: 1rem;
   max-width: 70rem;
-  min-height: 33rem;
+  min-height: max(33rem, 29vw);
   margin-inline: auto;
   padding: 2.5rem 1rem 1rem;
 }

@@ -13,7 +13,7 @@ kbd { margin-right: 0.15rem; background: var(--night) }
 
 @media (hover: none), (max-width: 44rem), (max-height: 46rem) { .shortcuts { display: none } }
 
-@media (max-width: 44rem) {
+@media (max-width: 44rem), (max-height: 32rem) {
   .question { gap: 0.35rem }
   h2 { font-size: 1.15rem }
   #hint { font-size: 0.85rem }

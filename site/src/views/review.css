@@ -1,7 +1,18 @@
 .review { display: flex; flex: 1; flex-direction: column; gap: 0.75rem; min-height: 0 }
 h2 { font-size: 1.25rem }
 
-ul { display: grid; gap: 0.4rem; margin: 0; padding: 0; overflow-y: auto; list-style: none; scrollbar-width: thin }
+/* The list fades out through its padding, which shows that there's more only when there is. */
+ul {
+  display: grid;
+  gap: 0.4rem;
+  margin: 0 0 -0.75rem;
+  padding: 0 0 1.5rem;
+  overflow-y: auto;
+  list-style: none;
+  scrollbar-color: var(--faint) transparent;
+  scrollbar-width: thin;
+  mask: linear-gradient(to top, transparent, #000 1.5rem);
+}
 
 .result {
   display: grid;
@@ -33,3 +44,6 @@ h3, .explanation { grid-column: 1 / -1 }
 .explanation { color: var(--tone) }
 
 .drive-on { position: sticky; bottom: 0.5rem; flex: none; width: 100% }
+
+/* With so little height, the whole panel scrolls in place of the list. */
+@media (max-height: 36rem) { .review { flex: 1 0 auto } }

@@ -3,7 +3,7 @@
   grid-template: auto minmax(0, 1fr) / minmax(0, 1fr) minmax(19rem, 26rem);
   gap: 0.9rem;
   max-width: 76rem;
-  height: clamp(36rem, 100dvh, 56rem);
+  height: min(100dvh, 56rem);
   margin-inline: auto;
   padding: 0.9rem;
 }
@@ -24,6 +24,7 @@ li[aria-current="step"]::before { background: currentColor; box-shadow: 0 0 0 4p
   flex-direction: column;
   gap: 1rem;
   padding: 1.25rem;
+  overflow-y: auto;
   border-radius: 20px;
   background: var(--panel);
 }
@@ -36,7 +37,14 @@ li[aria-current="step"]::before { background: currentColor; box-shadow: 0 0 0 4p
   li:not(:last-child)::after { display: none }
 }
 
-@media (max-width: 44rem) {
+/* A phone that's held sideways. */
+@media (max-height: 32rem) {
+  .ride { grid-template-columns: minmax(0, 1fr) minmax(17rem, 46%); gap: 0.35rem; padding: 0.35rem }
+  .panel { padding: 0.6rem }
+  h1 { font-size: 1rem }
+}
+
+@media (max-width: 44rem) and (orientation: portrait) {
   .ride {
     grid-template: auto clamp(18rem, 100dvh - 22.5rem, 26rem) 1fr / minmax(0, 1fr);
     gap: 0.5rem;
@@ -45,7 +53,7 @@ li[aria-current="step"]::before { background: currentColor; box-shadow: 0 0 0 4p
     padding: 0.5rem;
   }
   h1 { font-size: 1rem }
-  .panel { padding: 0.75rem }
+  .panel { padding: 0.75rem; overflow: visible }
 }
 
 @media (max-width: 44rem), (max-height: 42rem) { .standing { display: none } }

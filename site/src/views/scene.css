@@ -109,7 +109,7 @@
 }
 .pick { display: block; min-width: 7.6em; border-color: #ffffff30; background: var(--panel); text-align: center }
 .pick::first-letter { text-transform: uppercase }
-.pick:hover { border-color: var(--yellow) }
+@media (hover: hover) { .pick:hover { border-color: var(--faint) } }
 .pick[aria-pressed="true"] { border-color: var(--yellow); background: var(--yellow); color: var(--ink) }
 
 /* A tap anywhere along the lane picks its row, including on the passengers. */

@@ -1,0 +1,52 @@
+// These need a real browser's layout, so they run in Chromium.
+import test_tabs { BrowserTab, css, open_tab, wait }
+import ./player { listen, open_with, play_stop, rightly }
+
+with test_tabs
+
+fn is_in_window(tab: BrowserTab, target: Str, width: Int, height: Int) -> Bool {
+  box = tab.bounding_box(target)
+  box.x >= 0.0
+    and box.x + box.width <= F64(width)
+    and box.y >= 0.0
+    and box.y + box.height <= F64(height)
+}
+
+test "on a phone, either way up, every call is inside the window, and so are the keys" {
+  set_time_limit(2m)
+  (width, height) = each((360, 640), (667, 375))
+  tab = open_with(15, 9)
+  tab.resize(width, height)
+  expect not tab.overflows_horizontally(css("html"))
+  tab.click("Wait for me")
+  tab.click("Start a trip")
+  for _ in 0..5 {
+    wait(2s)
+    expect is_in_window(tab, css(".call"), width, height)
+    tab.click("Got it")
+  }
+
+  for target in ["front seat", "back row", "Send", "Erase", "That’s everyone"] {
+    expect is_in_window(tab, target, width, height)
+  }
+}
+
+test "the next stop's calls are in sight after scrolling down a long review" {
+  set_time_limit(2m)
+  tab = open_with(15, 9)
+  tab.resize(320, 480)
+  tab.click("Start a trip")
+  _ = play_stop(tab, rightly)
+  tab.scroll_by(css(".books"), 0.0, 2000.0)
+  tab.click("Next stop")
+  expect is_in_window(tab, css(".scene"), 320, 480)
+}
+
+test "clicking and typing at random, with the real voice on, never breaks the page" {
+  set_time_limit(2m)
+  tab = open_tab("/")
+  tab.click("Say the calls aloud")
+  tab.click("Start a trip")
+  _ = listen(tab)
+  tab.run_random_steps(80)
+}

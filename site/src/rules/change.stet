@@ -45,16 +45,24 @@ pub fn judge(calls: [Call], sent: Sent, row: Row) -> Verdict? {
       and (every people in 1..=4 { amount != call.tender.cents - people * call.fare })
   }
 
-  call = call_from(calls, row)
-  amount = sent.get(row) else return call.map(unpaid => judge_unpaid(calls, sent, unpaid))
-  if call is some(owed) and owed.change() == amount { return :right }
-  if waiting_for(calls, sent, amount) is some(owner) { return :wrong_row(owner.row) }
-  if call is some(owed) and misremembered(calls, owed, amount) is some(verdict) { return verdict }
-  if calls.first_where(other => other.change() == amount) is some(owner) {
-    return :wrong_row(owner.row)
+  // A miscount is always named as one, with the number that was counted, unless the amount is also
+  // another row's change.
+  claim if own is some(call) and sent.get(row) is some(amount) {
+    every people in 1..=4 {
+      if amount == call.tender.cents - people * call.fare {
+        result == :miscounted(people) or calls.any(other => other.change() == amount)
+      }
+    }
   }
 
-  if call is none { :not_owed } else { :bad_sum }
+  call = call_from(calls, row)
+  amount = sent.get(row) else return call.map(unpaid => judge_unpaid(calls, sent, unpaid))
+  if call?.change() == amount { return :right }
+  owner = waiting_for(calls, sent, amount) else calls.first_where(other => other.change() == amount)
+  if owner is some(other) { return :wrong_row(other.row) }
+
+  owed = call else return :not_owed
+  misremembered(calls, owed, amount) else :bad_sum
 }
 
 // Finds a group that's owed this amount and didn't get it.

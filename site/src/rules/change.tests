@@ -57,10 +57,10 @@ test "the same change sent twice is a wrong row the second time" {
   expect verdict(:first, [(:back, 64), (:first, 64)]) == :wrong_row(:back)
 }
 
-test "an amount that fits two mistakes is a wrong row only while its owner is waiting" {
+test "an amount that fits two mistakes is a wrong row" {
   calls = [back_call, Call { row: :first, people: 2, fare: 1200, tender: :hundred }]
   expect judge(calls, sent_in_rands([(:first, 64)]), :first) == :wrong_row(:back)
-  expect judge(calls, sent_in_rands([(:first, 64), (:back, 64)]), :first) == :miscounted(3)
+  expect judge(calls, sent_in_rands([(:first, 64), (:back, 64)]), :first) == :wrong_row(:back)
 }
 
 test "of two rows that are owed the same, the one that gets nothing is forgotten" {

@@ -98,10 +98,28 @@ pub proof fn wrong_row_is_a_memory_mistake(
   receiver: Row,
 ) {
   require calls.has(owner)
-  require sent.get(receiver) == owner.change() and sent.get(owner.row) != owner.change()
+  require sent.get(receiver) == owner.change()
   require call_from(calls, receiver)?.change() != owner.change()
 
   spec later = before.after(mark(calls, sent, total, was_repeated: was_repeated))
   claim later.memory == max(before.memory - 1, 0)
   claim later.sums >= before.sums and later.sums_level() >= before.sums_level()
+}
+
+// Someone who only forgets rows, miscounts groups or loses count is never given easier sums.
+pub proof fn forgetting_is_not_a_bad_sum(
+  before: Progress,
+  calls: [Call],
+  sent: Sent,
+  total: Amount?,
+  was_repeated: Bool,
+) {
+  require every row, amount in sent {
+    if call_from(calls, row) is some(call) {
+      any people in 1..=4 { amount == call.tender.cents - people * call.fare }
+    }
+  }
+
+  require if total is some(cents) { cents == calls.sum(call => call.people * call.fare) }
+  claim before.after(mark(calls, sent, total, was_repeated: was_repeated)).sums >= before.sums
 }

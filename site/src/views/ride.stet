@@ -24,7 +24,7 @@ pub view Ride(trip: Trip) {
         :paying_driver => <DriverQuestion/>
         :marked(marking) => {
           <Review trip={trip} marking={marking}/>
-          <Meters before={game.progress_before} marking={marking}/>
+          <Meters before={game.progress_before} marking={copy marking}/>
           <DriveOn trip={trip}/>
         }
       }

@@ -1,7 +1,7 @@
 // Plays the page as a person would. It knows only what the screen has shown, and does its own sums.
 import test_tabs { BrowserTab, css, open_blank_tab, open_tab, wait }
 
-pub data Heard { row: Text, people: Int, handed: Int, fare: Int }
+pub data Heard { row: Text, words: Text, people: Int, handed: Int, fare: Int }
 
 pub fn Heard.change(self) -> Int { @handed - @people * @fare }
 
@@ -51,9 +51,11 @@ pub fn start_with(sums: Int, memory: Int) -> BrowserTab {
 }
 
 pub fn call_on_screen(tab: BrowserTab) -> Heard? {
-  (people, money) = (try tab.texts(css(".call .words")).first()).replace("!", "").cut_text(" from ")
+  words = (try tab.texts(css(".call .words")).first()).replace("!", "")
+  (people, money) = words.cut_text(" from ")
   Heard {
     row: text_of(tab, ".call .caller").lower_ascii(),
+    words,
     people: number_in(people),
     handed: number_in(try money) * 100,
     fare: cents_in(text_of(tab, ".fare strong")),
@@ -110,3 +112,10 @@ pub fn play_stop(tab: BrowserTab, spoil: fn(Heard) -> (Text, Int)?) -> List<Hear
 pub fn rightly(call: Heard) -> (Text, Int)? { (call.row, call.change()) }
 
 pub fn written(cents: Int) -> Text { "R{typed(cents)}".replace(".00", "") }
+
+pub const rows: List<Text> = ["front seat", "first row", "second row", "third row", "back row"]
+
+pub fn index_of(row: Str) -> Int { rows.find(row) else panic("{row} isn't a row") }
+
+// A selector for the strip of road beside a row.
+pub fn lane_of(row: Str) -> Text { ".lane:nth-child({index_of(row) + 1})" }

@@ -1,5 +1,7 @@
-import test_tabs { css }
-import ../player { fares_in, give_change, listen, play_stop, rightly, start, text_of, written }
+import test_tabs { css, wait }
+import ../player {
+  fares_in, give_change, listen, play_stop, rightly, start, start_with, text_of, written,
+}
 
 with test_tabs
 
@@ -14,7 +16,7 @@ test "the end of a trip adds up all four stops" {
   tab.click("Next stop")
   calls.extend(give_change(tab, (_, call) => rightly(call)))
   tab.click("I’ve lost count")
-  test_tabs.wait(1s)
+  wait(1s)
   tab.click("Cash up")
 
   (handed, fares) = (calls.sum(call => call.handed), fares_in(calls))
@@ -24,6 +26,7 @@ test "the end of a trip adds up all four stops" {
   expect tab.texts(css(".books b")) == [handed, fares, handed - fares].map(written)
   expect text_of(tab, ".tally > div")
     == "Bad sum 1 | Miscounted group 0 | Wrong note 0 | Wrong row 0 | Forgotten 3"
+  expect tab.attribute(css(".tally .tone-sums .bar"), "style")?.contains("width: 28%") == true
   expect text_of(tab, ".advice").starts_with("Walk the taxi in your head")
 }
 
@@ -38,4 +41,22 @@ test "a clean trip earns a longer route and more debts" {
   expect text_of(tab, ".advice").starts_with("Not one mistake.")
   tab.click("Next trip: Wynberg")
   expect text_of(tab, "h1") == "Town to Wynberg" and listen(tab).size == 4
+}
+
+fn row_behind(row: Str) -> Text { player.rows[(player.index_of(row) + 1) % 5] }
+
+test "money for a row that never paid is a mistake, but not a debt" {
+  tab = start_with(0, 0)
+  var debts = 0, strays = 0
+  for button in ["Next stop", "Next stop", "Next stop", "Cash up"] {
+    calls = play_stop(tab, call => (row_behind(call.row), 1))
+    debts += calls.size
+
+    // If a latecomer sits in that row, their own change replaces the stray cent.
+    if calls.all(call => call.row != row_behind(calls[0].row)) { strays += 1 }
+    tab.click(button)
+  }
+
+  expect strays > 0 and tab.texts(css(".tally > div")).has("Wrong row {strays}")
+  expect tab.texts(css(".figures dd"))[1] == "{debts - 4} of {debts}"
 }

@@ -15,7 +15,7 @@ test "a clean stop shows every call's working, and books that balance" {
   for call in calls {
     result =
       tab.texts(css(".result")).filter(text => text.lower_ascii().starts_with(call.row)).join("")
-    expect result.contains("{written(call.handed)} − ")
+    expect result.contains(call.words) and result.contains("{written(call.handed)} − ")
     expect result.ends_with("{written(call.fare)} = {written(call.change())}")
   }
 

@@ -1,0 +1,46 @@
+import test_tabs { css, wait }
+import ../player {
+  call_on_screen, index_of, lane_of, listen, play_stop, send, start, start_with, text_of,
+}
+
+with test_tabs
+
+test "each call comes from beside its own row, where the hands go up" {
+  tab = start_with(6, 8)
+  wait(1100ms)
+  for _ in 0..5 {
+    call = call_on_screen(tab) else panic("no call")
+    y = 140 + 94 * index_of(call.row)
+    expect tab.count(css("{lane_of(call.row)} .call")) == 1
+    expect tab.count(css("[transform$=' {y})'] > .paying")) == call.people
+    wait(4400ms)
+  }
+}
+
+test "someone shouts across a call while it's still showing" {
+  tab = start_with(0, 8)
+  var interruptions = 0
+  while tab.is_visible(css(".listening")) {
+    if tab.is_visible(css(".heckle")) and call_on_screen(tab) is not none { interruptions += 1 }
+    wait(500ms)
+  }
+
+  expect interruptions > 0 and not tab.is_visible(css(".heckle"))
+}
+
+test "a latecomer cuts in once the change has started, and is owed like the rest" {
+  tab = start()
+  first = listen(tab)[0]
+  send(tab, first.row, first.change())
+  [latecomer] = listen(tab) else panic("The first stop that a test is dealt has a latecomer.")
+  expect text_of(tab, "{lane_of(first.row)} .sent") == player.written(first.change())
+  tab.click("That’s everyone")
+  tab.click("I’ve lost count")
+  expect tab.is_visible(css("{lane_of(latecomer.row)} .reaction.tone-memory"))
+}
+
+test "the complaint comes from the row that was short-changed" {
+  tab = start()
+  calls = play_stop(tab, call => (call.row, call.change() - 50))
+  expect text_of(tab, "{lane_of(calls[0].row)} .reaction") == "This is R0.50 short!"
+}

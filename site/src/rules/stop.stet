@@ -74,7 +74,12 @@ pub fn Stop.return_to_change(edit self) {
 // Returns the marking the one time that it's made. A total of none means "I've lost count".
 pub fn Stop.tell_driver(edit self, total: Amount?) -> Marking? {
   claim (result is none) == (old @stage is not :paying_driver)
-  claim if result is some(marking) { @stage == :marked(marking) }
+  claim if result is some(marking) {
+    @stage == :marked(marking)
+      and marking == mark(@earshot.heard, @sent, total, was_repeated: @was_repeated)
+  }
+
+  claim identical(self, Stop { ..old self, stage: @stage })
 
   if @stage is not :paying_driver { return none }
   marking = mark(@earshot.heard, @sent, total, was_repeated: @was_repeated)

@@ -27,6 +27,7 @@ test "the end of a trip adds up all four stops" {
   expect text_of(tab, ".tally > div")
     == "Bad sum 1 | Miscounted group 0 | Wrong note 0 | Wrong row 0 | Forgotten 3"
   expect tab.attribute(css(".tally .tone-sums .bar"), "style")?.contains("width: 28%") == true
+  expect tab.attribute(css(".tally > :last-child .bar"), "style")?.contains("width: 85%") == true
   expect text_of(tab, ".advice").starts_with("Walk the taxi in your head")
 }
 

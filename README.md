@@ -54,6 +54,7 @@ The page only sees your answer, so a bad sum that happens to equal another row's
 **Only tested:**
 
 - Which mistake is named in the other cases, including every wrong total for the driver.
+- That a bad sum does lower the sums, and that a marked stop reaches the saved levels exactly once.
 - That the calls dealt follow the two levels, and that no row pays twice at a stop.
 - Reading and writing amounts, and all the wording.
 - Everything on the screen. The page tests play as a person would, reading the calls off the page and doing their own sums. They cover the review, the cash-up, the charts, saving, two tabs at once, and phone layouts.

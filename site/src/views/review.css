@@ -1,18 +1,7 @@
-.review { display: flex; flex: 1; flex-direction: column; gap: 0.75rem; min-height: 0 }
+.review { display: flex; flex: 1 0 auto; flex-direction: column; gap: 0.75rem }
 h2 { font-size: 1.25rem }
 
-/* The list fades out through its padding, which shows that there's more only when there is. */
-ul {
-  display: grid;
-  gap: 0.4rem;
-  margin: 0 0 -0.75rem;
-  padding: 0 0 1.5rem;
-  overflow-y: auto;
-  list-style: none;
-  scrollbar-color: var(--faint) transparent;
-  scrollbar-width: thin;
-  mask: linear-gradient(to top, transparent, #000 1.5rem);
-}
+ul { display: grid; gap: 0.4rem; margin: 0; padding: 0; list-style: none }
 
 .result {
   display: grid;
@@ -43,7 +32,5 @@ h3, .explanation { grid-column: 1 / -1 }
 .working { grid-area: 2 / 1; font-size: 1rem; font-weight: 600 }
 .explanation { color: var(--tone) }
 
-.drive-on { position: sticky; bottom: 0.5rem; flex: none; width: 100% }
-
-/* With so little height, the whole panel scrolls in place of the list. */
-@media (max-height: 36rem) { .review { flex: 1 0 auto } }
+/* A long review scrolls behind this button. */
+.drive-on { position: sticky; bottom: 0.5rem; flex: none; width: 100%; box-shadow: 0 0 10px 10px var(--panel) }

@@ -46,7 +46,7 @@ test "a row that gets nothing is called forgotten" {
   tab = start()
   calls = play_stop(tab, _ => none)
   expect faults(tab) == ["Forgotten"]
-  expect text_of(tab, ".result.tone-memory .who") == calls[0].row
+  expect text_of(tab, ".result.tone-memory .who").lower_ascii() == calls[0].row
 }
 
 test "a lost count is forgotten too, and the books are shown all the same" {

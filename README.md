@@ -31,7 +31,7 @@ An answer gets the first of these that fits.
 | The right change from another note, more than R10 apart | Wrong note | Memory |
 | Anything else | Bad sum | Sums |
 
-A wrong total for the driver costs nothing more if it follows from the change that you sent. Otherwise it's a miscount if it's a whole number of fares, up to 15, and a bad sum if it isn't. "I've lost count" counts against memory.
+A wrong total for the driver costs nothing more if it follows from the change that you sent. Otherwise it's a miscount if it's a whole number of fares, and a bad sum if it isn't. That number can be up to 15, or four for each row that paid if that's more. "I've lost count" counts against memory.
 
 The page only sees your answer, so a bad sum that happens to equal another row's change is read as a wrong row, and a wild guess is read as a bad sum.
 

@@ -70,6 +70,13 @@ fn waiting_for(calls: [Call], sent: Sent, amount: Amount) -> Call? {
   calls.first_where(call => call.change() == amount and sent.get(call.row) != amount)
 }
 
+// A row that's still waiting is let off only because the row that got its change is marked wrong.
+pub proof fn astray_change_is_counted(calls: [Call], sent: Sent, row: Row) {
+  claim if judge(calls, sent, row) is some(:sent_elsewhere(receiver)) {
+    judge(calls, sent, receiver) is some(:wrong_row(_))
+  }
+}
+
 fn judge_unpaid(calls: [Call], sent: Sent, call: Call) -> Verdict {
   for row, amount in sent {
     is_theirs = call_from(calls, row)?.change() == amount

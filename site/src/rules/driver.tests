@@ -19,6 +19,13 @@ test "a whole number of fares is a miscount, if the taxi could hold that many" {
   expect verdict(192, right_change) == :bad_sum
 }
 
+test "with more rows paying, a miscount can be as many as four people to a row" {
+  calls = Row.all.map(row => Call { row, people: 2, fare: 1700, tender: :hundred })
+  sent = Map.of(calls, call => (call.row, Amount(6600)))
+  expect judge_total(calls, sent, 20 * 1700) == :miscounted(20)
+  expect judge_total(calls, sent, 21 * 1700) == :bad_sum
+}
+
 test "a total that carries on from wrong change isn't a new mistake" {
   expect verdict(61, [(:back, 63), (:first, 26)]) == :follows_on
   expect verdict(36, [(:back, 64)]) == :follows_on

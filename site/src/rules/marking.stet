@@ -22,6 +22,8 @@ pub fn mark(calls: [Call], sent: Sent, total: Amount?, was_repeated: Bool = fals
     if marked.call is some(call) { calls.has(call) }
   }
 
+  claim every marked in result.marks { judge(calls, sent, marked.row) == marked.verdict }
+
   claim every row: Row {
     if judge(calls, sent, row) is some(verdict) {
       any marked in result.marks { marked.row == row and marked.verdict == verdict }

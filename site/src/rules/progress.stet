@@ -1,8 +1,9 @@
 // How the sums and the number of open debts grow. Each climbs a ladder of its own, two steps to a
 // level, and moves at most one step after each stop.
 import json { Json }
-import ./call { Call, Row }
+import ./call { Call, Fare, Row }
 import ./change { Sent, call_from }
+import ./driver
 import ./marking { Marking, mark }
 import ./mistake { Skill }
 import ./money { Amount }
@@ -106,10 +107,12 @@ pub proof fn wrong_row_is_a_memory_mistake(
   claim later.sums >= before.sums and later.sums_level() >= before.sums_level()
 }
 
-// Someone who only forgets rows, miscounts groups or loses count is never given easier sums.
+// Someone who only forgets rows, miscounts groups or loses count is never given easier sums, even
+// when those slips carry on into the driver's total.
 pub proof fn forgetting_is_not_a_bad_sum(
   before: Progress,
   calls: [Call],
+  fare: Fare,
   sent: Sent,
   total: Amount?,
   was_repeated: Bool,
@@ -120,6 +123,31 @@ pub proof fn forgetting_is_not_a_bad_sum(
     }
   }
 
-  require if total is some(cents) { cents == calls.sum(call => call.people * call.fare) }
+  // They may add up the fares, counting each group as anything from nobody to four. Or they may
+  // take the change that they sent from all the money, or from that of the rows that they sent it
+  // to.
+  require if total is some(cents) {
+    cents == calls.sum(call => call.people * call.fare)
+      or (calls.all(call => call.fare == fare)
+        and any people in 1..=4 * calls.size { cents == people * fare })
+      or cents + sent.values().sum() == calls.sum(call => call.tender.cents)
+      or cents + sent.values().sum()
+        == calls.filter(call => sent.has(call.row)).sum(call => call.tender.cents)
+  }
+
   claim before.after(mark(calls, sent, total, was_repeated: was_repeated)).sums >= before.sums
+
+  spec marking = mark(calls, sent, total, was_repeated: was_repeated)
+  prove every row: Row { change.judge(calls, sent, row) != :bad_sum }
+  prove every marked in marking.marks { marked.verdict != :bad_sum }
+  if not marking.has_mix_up() {
+    prove every call in calls {
+      (change.judge(calls, sent, call.row) != :forgotten) == sent.has(call.row)
+    } by {
+      change.astray_change_is_counted(calls, sent, call.row)
+    }
+
+    prove driver.remembered(calls, sent) == calls.filter(call => sent.has(call.row))
+    prove driver.judge_total(calls, sent, total) != :bad_sum
+  }
 }

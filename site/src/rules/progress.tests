@@ -48,3 +48,11 @@ test "choosing one level leaves the other alone" {
   expect middling.with_level(:memory, 1) == Progress { sums: 6, memory: 0 }
   expect middling.with_level(:memory, each(0, 6)) == middling
 }
+
+test "counting one person too many in a full taxi doesn't make the sums easier" {
+  calls = Row.all.map(row => Call { row, people: row.seats, fare: 1700, tender: :hundred })
+  sent = sent_in_rands([(:front, 66), (:first, 49), (:second, 49), (:third, 49), (:back, 32)])
+  marking = mark(calls, sent, 16 * 1700)
+  expect marking.mistakes() == [:miscount]
+  expect middling.after(marking) == Progress { sums: 7, memory: 3 }
+}

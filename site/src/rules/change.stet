@@ -27,7 +27,43 @@ pub table mistake_in(verdict: Verdict) -> Mistake? {
   :forgotten                   => :forgotten
 }
 
-pub fn call_from(calls: [Call], row: Row) -> Call? { calls.first_where(call => call.row == row) }
+pub fn call_from(calls: [Call], row: Row) -> Call? {
+  claim (result is none) == every call in calls { call.row != row }
+  claim if result is some(call) { calls.has(call) and call.row == row }
+
+  calls.first_where(call => call.row == row)
+}
+
+// What each verdict means, worked out afresh from the money. Several can be true of one answer.
+spec fn is_true_of(verdict: Verdict, calls: [Call], sent: Sent, row: Row) -> Bool {
+  own = call_from(calls, row)
+  match (verdict, own, sent.get(row)) {
+    (:right, some(call), some(amount)) => amount == call.tender.cents - call.people * call.fare
+    (:bad_sum, some(call), some(amount)) =>
+      amount != call.change() and not is_from_another_note(calls, call, amount)
+    (:miscounted(counted), some(call), some(amount)) => 1 <= counted <= 4
+      and counted != call.people
+      and amount == call.tender.cents - counted * call.fare
+    (:wrong_note(assumed), some(call), some(amount)) => amount
+        == assumed.cents - call.people * call.fare
+      and is_from_another_note(calls, call, amount)
+    (:wrong_row(owner), _, some(amount)) => own?.change() != amount
+      and any other in calls { other.row == owner and other.change() == amount }
+    (:sent_elsewhere(receiver), some(call), none) =>
+      sent.get(receiver) == call.change() and call_from(calls, receiver)?.change() != call.change()
+    (:forgotten, some(_), none) => true
+    (:not_owed, none, some(amount)) => every other in calls { other.change() != amount }
+    else => false
+  }
+}
+
+// Whether the amount is this group's change from one banknote, or from the money of another row,
+// that is more than R10 away from what they did hand forward.
+pub spec fn is_from_another_note(calls: [Call], call: Call, amount: Int) -> Bool {
+  money = amount + call.people * call.fare
+  (money is 2000 | 5000 | 10_000 | 20_000 or any other in calls { other.tender.cents == money })
+    and (money > call.tender.cents + 1000 or money < call.tender.cents - 1000)
+}
 
 // Returns none for a row that was owed nothing and got nothing.
 pub fn judge(calls: [Call], sent: Sent, row: Row) -> Verdict? {
@@ -54,6 +90,9 @@ pub fn judge(calls: [Call], sent: Sent, row: Row) -> Verdict? {
       }
     }
   }
+
+  // What each verdict tells the player is true of what was sent and owed.
+  claim if result is some(verdict) { is_true_of(verdict, calls, sent, row) }
 
   call = call_from(calls, row)
   amount = sent.get(row) else return call.map(unpaid => judge_unpaid(calls, sent, unpaid))

@@ -26,6 +26,20 @@ pub fn judge_total(calls: [Call], sent: Sent, answer: Amount?) -> DriverVerdict 
   claim (result == :right) == (answer is some(cents) and cents == calls.sum(c => c.people * c.fare))
   claim (result == :lost_count) == (answer is none)
 
+  // A wrong total is let off only if it's what was left after the change that was sent.
+  claim if result == :follows_on {
+    answer is some(cents)
+      and (cents + sent.values().sum() == calls.sum(call => call.tender.cents)
+        or cents + sent.values().sum() == remembered(calls, sent).sum(call => call.tender.cents))
+  }
+
+  claim if result is :miscounted(counted) {
+    answer is some(cents)
+      and calls.first() is some(call)
+      and cents == counted * call.fare
+      and 1 <= counted <= max(15, 4 * calls.size)
+  }
+
   // Nobody is told that they can't add up for a total that a miscount or a forgotten row explains.
   claim if result == :bad_sum and answer is some(cents) {
     (if calls.first() is some(call) {

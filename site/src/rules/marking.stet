@@ -18,17 +18,32 @@ pub data Marking {
 }
 
 pub fn mark(calls: [Call], sent: Sent, total: Amount?, was_repeated: Bool = false) -> Marking {
+  // Each mark is what `judge` gave, beside that row's own call and the amount that it really got.
+  claim every marked in result.marks {
+    judge(calls, sent, marked.row) == marked.verdict
+      and marked.call == call_from(calls, marked.row)
+      and marked.sent == sent.get(marked.row)
+  }
+
   claim every marked in result.marks {
     if marked.call is some(call) { calls.has(call) }
   }
 
-  claim every marked in result.marks { judge(calls, sent, marked.row) == marked.verdict }
+  // No row is marked twice, and none that was judged is left out.
+  claim every later in 0..result.marks.size {
+    every earlier in 0..later {
+      Int(result.marks[earlier].row) < Int(result.marks[later].row)
+    }
+  }
 
   claim every row: Row {
     if judge(calls, sent, row) is some(verdict) {
       any marked in result.marks { marked.row == row and marked.verdict == verdict }
     }
   }
+
+  claim result.total == total and result.total_verdict == judge_total(calls, sent, total)
+  claim result.books == Books.of(calls) and result.was_repeated == was_repeated
 
   marks = Row.all.filter_map(row => mark_row(calls, sent, row))
   total_verdict = judge_total(calls, sent, total)
@@ -41,6 +56,13 @@ fn mark_row(calls: [Call], sent: Sent, row: Row) -> Mark? {
 }
 
 pub fn Marking.mistakes(self) -> List<Mistake> {
+  // The tally has each mistake of the review once.
+  claim every kind: Mistake {
+    result.count(it => it == kind)
+      == @marks.count(marked => change.mistake_in(marked.verdict) == kind)
+        + if driver.mistake_in(@total_verdict) == kind { 1 } else { 0 }
+  }
+
   var mistakes = @marks.filter_map(marked => change.mistake_in(marked.verdict))
   if driver.mistake_in(@total_verdict) is some(mistake) { mistakes.push(mistake) }
   mistakes

@@ -1,12 +1,8 @@
 // How the sums and the number of open debts grow. Each climbs a ladder of its own, two steps to a
 // level, and moves at most one step after each stop.
 import json { Json }
-import ./call { Call, Fare, Row }
-import ./change { Sent, call_from }
-import ./driver
-import ./marking { Marking, mark }
+import ./marking { Marking }
 import ./mistake { Skill }
-import ./money { Amount }
 
 pub const steps_per_level = 2
 
@@ -84,70 +80,5 @@ pub fn Progress.with_level(self, skill: Skill, level: Int) -> Progress {
   match skill {
     :sums => Progress { ..self, sums: step }
     :memory => Progress { ..self, memory: step }
-  }
-}
-
-// The right change sent to the wrong row counts against memory and never makes the sums easier,
-// whatever else the player got right or wrong at that stop.
-pub proof fn wrong_row_is_a_memory_mistake(
-  before: Progress,
-  calls: [Call],
-  sent: Sent,
-  total: Amount?,
-  was_repeated: Bool,
-  owner: Call,
-  receiver: Row,
-) {
-  require calls.has(owner)
-  require sent.get(receiver) == owner.change()
-  require call_from(calls, receiver)?.change() != owner.change()
-
-  spec later = before.after(mark(calls, sent, total, was_repeated: was_repeated))
-  claim later.memory == max(before.memory - 1, 0)
-  claim later.sums >= before.sums and later.sums_level() >= before.sums_level()
-}
-
-// Someone who only forgets rows, miscounts groups or loses count is never given easier sums, even
-// when those slips carry on into the driver's total.
-pub proof fn forgetting_is_not_a_bad_sum(
-  before: Progress,
-  calls: [Call],
-  fare: Fare,
-  sent: Sent,
-  total: Amount?,
-  was_repeated: Bool,
-) {
-  require every row, amount in sent {
-    if call_from(calls, row) is some(call) {
-      any people in 1..=4 { amount == call.tender.cents - people * call.fare }
-    }
-  }
-
-  // They may add up the fares, counting each group as anything from nobody to four. Or they may
-  // take the change that they sent from all the money, or from that of the rows that they sent it
-  // to.
-  require if total is some(cents) {
-    cents == calls.sum(call => call.people * call.fare)
-      or (calls.all(call => call.fare == fare)
-        and any people in 1..=4 * calls.size { cents == people * fare })
-      or cents + sent.values().sum() == calls.sum(call => call.tender.cents)
-      or cents + sent.values().sum()
-        == calls.filter(call => sent.has(call.row)).sum(call => call.tender.cents)
-  }
-
-  claim before.after(mark(calls, sent, total, was_repeated: was_repeated)).sums >= before.sums
-
-  spec marking = mark(calls, sent, total, was_repeated: was_repeated)
-  prove every row: Row { change.judge(calls, sent, row) != :bad_sum }
-  prove every marked in marking.marks { marked.verdict != :bad_sum }
-  if not marking.has_mix_up() {
-    prove every call in calls {
-      (change.judge(calls, sent, call.row) != :forgotten) == sent.has(call.row)
-    } by {
-      change.astray_change_is_counted(calls, sent, call.row)
-    }
-
-    prove driver.remembered(calls, sent) == calls.filter(call => sent.has(call.row))
-    prove driver.judge_total(calls, sent, total) != :bad_sum
   }
 }

@@ -1,3 +1,6 @@
+import ./call { Call, Row }
+import ./marking { mark }
+import ./money { Amount }
 import ./samples { sent_in_rands, two_calls }
 
 const middling = Progress { sums: 6, memory: 4 }

@@ -11,17 +11,65 @@ pub data Heckle { row: Row, words: Text }
 pub data Turn { call: Call, heckle: Heckle? = none }
 
 // The latecomer cuts in once the player has started on the change.
-pub data Script { turns: List<Turn>, latecomer: Turn? = none }
+pub type Script { pub readonly turns: List<Turn>, pub readonly latecomer: Turn? }
+  claim is_playable(@turns, @latecomer)
+
+// Somebody pays, and no row pays twice. A row is marked on one call, so a second debt there would
+// be in the books and not in the review.
+pub spec fn is_playable(turns: [Turn], latecomer: Turn?) -> Bool {
+  not turns.is_empty()
+    and turns.all_distinct(turn => turn.call.row)
+    and (if latecomer is some(late) {
+      every turn in turns { turn.call.row != late.call.row }
+    })
+}
+
+pub fn Script.new(take turns: List<Turn>, take latecomer: Turn? = none) -> Script {
+  proved require is_playable(turns, latecomer)
+
+  Script { turns, latecomer }
+}
+
+pub spec fn Script.has(self, call: Call) -> Bool {
+  @turns.any(turn => turn.call == call) or @latecomer?.call == call
+}
+
+// Whether this is one of the calls that a route's sums are drawn from, at this fare.
+pub spec fn is_on_route(call: Call, route: Route, fare: Fare) -> Bool {
+  call.fare == fare and call.people <= route.largest_group and route.tenders.has(call.tender)
+}
+
+pub spec fn Script.is_dealt_for(self, progress: Progress, fare: Fare) -> Bool {
+  @turns.size == progress.debts() and every call: Call {
+    if @has(call) { is_on_route(call, route_at(progress.sums_level()), fare) }
+  }
+}
 
 // The memory level sets only how many calls there are, and the sums level only how hard they are.
 pub fn deal(edit rng: Rng, progress: Progress, fare: Fare) -> Script {
+  claim result.is_dealt_for(progress, fare)
+
+  // Each call is chosen from all that the sums level allows, and not from some easier part of them.
+  claim before choose_call(_, possible, _) {
+    any row: Row {
+      possible == possible_calls(route_at(progress.sums_level()), fare, row)
+    }
+  }
+
   route = route_at(progress.sums_level())
   has_latecomer = rng.chance(0.35)
   rows = rng.sample(Row.all, progress.debts() + if has_latecomer { 1 } else { 0 })
   shouts = rng.sample(heckles, rows.size)
 
   var turns = List<Turn>()
+  prove rows.all_distinct(row => row)
+  prove rows.size >= progress.debts()
   for index, row in rows {
+    invariant turns.size == index
+    invariant every at, turn in turns {
+      turn.call.row == rows[at] and is_on_route(turn.call, route, fare)
+    }
+
     call = choose_call(edit rng, possible_calls(route, fare, row), turns)
     is_heckled = index == rows.size - 1 or rng.chance(0.4)
     heckle = if is_heckled { some(choose_heckle(edit rng, row, shouts[index])) } else { none }
@@ -29,13 +77,31 @@ pub fn deal(edit rng: Rng, progress: Progress, fare: Fare) -> Script {
   }
 
   latecomer = if turns.size > progress.debts() { turns.pop() } else { none }
-  Script { turns, latecomer }
+  Script(turns, latecomer: latecomer)
 }
 
 fn possible_calls(route: Route, fare: Fare, row: Row) -> List<Call> {
+  claim every call: Call {
+    result.has(call)
+      == (call.row == row and is_on_route(call, route, fare) and needs_every_note(call))
+  }
+
   var calls = List<Call>()
   for people in 1..=min(route.largest_group, row.seats) {
-    for tender in route.tenders {
+    invariant every call: Call {
+      calls.has(call)
+        == (call.row == row and is_on_route(call, route, fare) and call.people < people)
+    }
+
+    for at, tender in route.tenders {
+      invariant every call: Call {
+        calls.has(call)
+          == (call.row == row
+            and is_on_route(call, route, fare)
+            and (call.people < people
+              or (call.people == people and route.tenders[..at].has(call.tender))))
+      }
+
       if people * fare < tender.cents { calls.push(Call { row, people, fare, tender }) }
     }
   }
@@ -51,6 +117,8 @@ fn needs_every_note(call: Call) -> Bool {
 // Two rows that are owed the same would hide a mix-up. With two that paid with the same money, a
 // miscount can look like a mix-up. So each is avoided whenever it can be.
 fn choose_call(edit rng: Rng, possible: [Call], earlier: [Turn]) -> Call {
+  claim possible.has(result)
+
   distinct = possible.filter(call => earlier.all(turn => turn.call.change() != call.change()))
   clearest = distinct.filter(call => earlier.all(turn => turn.call.tender != call.tender))
   choice = rng.choice(clearest) else rng.choice(distinct) else rng.choice(possible)

@@ -26,6 +26,17 @@ test "the debts follow the memory level, and the sums follow the sums level" (
   }
 }
 
+test "every sum of a level comes up, however many debts are open" {
+  progress = Progress {}.with_level(:sums, each(1, 3, 8)).with_level(:memory, each(1, 5))
+  route = route_at(progress.sums_level())
+  var rng = random.new(1), dealt = Set<Text>()
+  for _ in 0..600 {
+    for call in all_calls(deal(edit rng, progress, route.fares[0])) { dealt.add(call.words()) }
+  }
+
+  expect dealt == Set.of(possible_calls(route, route.fares[0], :back).map(call => call.words()))
+}
+
 test "on a route's own fares, no two rows are owed the same" (seed: Int, progress: Progress) {
   var rng = random.new(seed)
   for fare in route_at(progress.sums_level()).fares {

@@ -1,10 +1,7 @@
 import ./call { Call }
 import ./samples { back_call, first_call }
 
-const with_latecomer = Script {
-  turns: [Turn { call: back_call }],
-  latecomer: Turn { call: first_call },
-}
+const with_latecomer = Script([Turn { call: back_call }], latecomer: Turn { call: first_call })
 
 fn after_first_call() -> Stop {
   var stop = Stop(with_latecomer)

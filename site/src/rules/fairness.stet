@@ -4,6 +4,7 @@
 import ./call { Call, Fare, Row }
 import ./change { Sent, call_from, is_from_another_note }
 import ./driver
+import ./lists { same_items_once_each }
 import ./marking { Marking, mark }
 import ./money { Amount }
 import ./progress { Progress }
@@ -208,7 +209,7 @@ proof fn right_change_adds_up(calls: [Call], sent: Sent) {
   prove every it in paid { owed.has(it) }
   prove every call in calls { call_from(calls, call.row) == call }
   prove every it in owed { paid.has(it) }
-  prove is_permutation(paid, owed)
+  same_items_once_each(paid, owed)
   permutation_sum(paid, owed, it => it.1)
   prove paid.sum(it => it.1) == sent.values().sum()
   prove owed.sum(it => it.1) == calls.sum(call => call.change())

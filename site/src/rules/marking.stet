@@ -3,6 +3,7 @@ import ./books { Books }
 import ./call { Call, Row }
 import ./change { Sent, Verdict, call_from, judge }
 import ./driver { DriverVerdict, judge_total }
+import ./lists { same_items_once_each }
 import ./mistake { Mistake, Skill }
 import ./money { Amount }
 
@@ -49,6 +50,38 @@ pub fn mark(calls: [Call], sent: Sent, total: Amount?, was_repeated: Bool = fals
   total_verdict = judge_total(calls, sent, total)
   Marking { marks, total, total_verdict, books: Books.of(calls), was_repeated }
 }
+
+// If no row has paid twice, the review has every call once, and its debts add up to its books.
+pub proof fn marks_match_the_books(calls: [Call], sent: Sent, total: Amount?, was_repeated: Bool) {
+  require calls.all_distinct(call => call.row)
+
+  spec marking = mark(calls, sent, total, was_repeated: was_repeated)
+  claim is_permutation(marking.debts(), calls)
+  claim every call in calls { marking.debts().count_of(call) == 1 }
+  claim marking.debts().sum(call => call.change()) == marking.books.owed
+
+  prove every call in calls { call_from(calls, call.row) == call }
+  prove every call in calls { marking.debts().has(call) }
+  prove every call in marking.debts() { calls.has(call) }
+  prove marking.marks.all_distinct(marked => marked.row)
+  debts_are_distinct(marking.marks)
+  same_items_once_each(marking.debts(), calls)
+  permutation_sum(marking.debts(), calls, call => call.change())
+}
+
+proof fn debts_are_distinct(marks: [Mark]) {
+  require marks.all_distinct(marked => marked.row)
+  require every marked in marks {
+    if marked.call is some(call) { call.row == marked.row }
+  }
+
+  claim marks.filter_map(marked => marked.call).all_distinct(call => call.row)
+
+  if marks.size > 0 { debts_are_distinct(marks[..marks.size - 1]) }
+}
+
+// The debts that the review asks about.
+pub spec fn Marking.debts(self) -> [Call] { @marks.filter_map(marked => marked.call) }
 
 fn mark_row(calls: [Call], sent: Sent, row: Row) -> Mark? {
   verdict = try judge(calls, sent, row)

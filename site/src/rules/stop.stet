@@ -1,32 +1,59 @@
 // One stop of a trip. The player listens, sends back the change, and tells the driver his total.
 // A move that's made at the wrong stage, as by a second click, does nothing.
-import ./call { Row }
+import ./call { Call, Row }
 import ./change { Sent }
 import ./dealer { Script, Turn }
 import ./earshot { Earshot }
-import ./marking { Marking, mark }
+import ./marking { Marking, mark, marks_match_the_books }
 import ./money { Amount }
 
 pub type Stage = listening | giving_change | paying_driver | marked(Marking)
 
 pub type Stop {
+  pub readonly script: Script,
   pub readonly stage: Stage,
   pub readonly earshot: Earshot,
   pub readonly sent: Sent,
   latecomer: Turn?,
   was_repeated: Bool,
 }
-  // Nothing is asked while a call is still to be shown.
-  claim @stage is :listening or @earshot.on_show() is none
+  // Nothing is asked while a call is still to be shown, and the player never waits on an empty
+  // queue.
+  claim (@stage is :listening) == (@earshot.on_show() is not none)
+  // No call is made up, and none that was dealt is lost. Each has been heard, or is waiting its
+  // turn.
+  claim every call: Call {
+    @script.has(call)
+      == (@earshot.heard.has(call) or @earshot.has_in_queue(call) or @latecomer?.call == call)
+  }
+  claim @earshot.heard.all_distinct(call => call.row)
+  // The latecomer only stays quiet for as long as no change has gone back.
+  claim if @latecomer is not none { @latecomer == @script.latecomer and @sent.size == 0 }
   // Every debt that's asked about was shown earlier, and so was every fare in the driver's total.
   claim if @stage is :marked(marking) {
     (every marked in marking.marks {
       if marked.call is some(call) { @earshot.heard.has(call) }
     }) and marking.books.fares == @earshot.heard.sum(call => call.people * call.fare)
   }
+  claim if @stage is :marked(marking) {
+    marking == mark(@earshot.heard, @sent, marking.total, was_repeated: @was_repeated)
+  }
+  // A call is only heard by being the one on show, and a stop that's been marked is never changed.
+  claim every method {
+    every call in @earshot.heard {
+      old @earshot.heard.has(call) or (old @earshot).on_show()?.call == call
+    }
+  }
+  claim every method {
+    @script == old @script and (if old @stage is :marked(_) { identical(self, old self) })
+  }
 
 pub fn Stop.new(script: Script) -> Stop {
+  claim result.script == script and result.earshot.queue() == script.turns
+  claim result.earshot.heard.is_empty() and result.sent.size == 0 and not result.was_repeated
+
   Stop {
+    script,
     stage: :listening,
     earshot: Earshot(script.turns),
     sent: Map(),
@@ -36,6 +63,9 @@ pub fn Stop.new(script: Script) -> Stop {
 }
 
 pub fn Stop.finish_turn(edit self) {
+  claim if old @stage is :listening { @earshot.queue() == (old @earshot).queue()[1..] }
+  claim identical(@sent, old @sent) and @was_repeated == old @was_repeated
+
   if @stage is not :listening { return }
   @earshot.finish_turn()
   if @earshot.on_show() is none { @stage = :giving_change }
@@ -43,6 +73,15 @@ pub fn Stop.finish_turn(edit self) {
 
 // Sending to a row again replaces what it had. The first change to go back brings on the latecomer.
 pub fn Stop.send(edit self, row: Row, amount: Amount) {
+  claim if old @stage is :giving_change {
+    @sent.get(row) == amount
+  } else {
+    identical(self, old self)
+  }
+
+  claim every other: Row { other == row or @sent.get(other) == (old @sent).get(other) }
+  claim @earshot.heard == old @earshot.heard and @was_repeated == old @was_repeated
+
   if @stage is not :giving_change { return }
   @sent[row] = amount
   if @latecomer.take() is some(turn) {
@@ -52,11 +91,23 @@ pub fn Stop.send(edit self, row: Row, amount: Amount) {
 }
 
 pub fn Stop.take_back(edit self, row: Row) {
+  claim if old @stage is :giving_change { not @sent.has(row) } else { identical(self, old self) }
+  claim every other: Row { other == row or @sent.get(other) == (old @sent).get(other) }
+  claim identical(self, Stop { ..old self, sent: @sent })
+
   if @stage is :giving_change { _ = @sent.swap_remove(row) }
 }
 
 // Everyone who has paid so far says it again, and this time nobody shouts across them.
 pub fn Stop.repeat_calls(edit self) {
+  claim if old @stage is :giving_change {
+    @was_repeated and @earshot.queue() == @earshot.heard.map(call => Turn { call })
+  } else {
+    identical(self, old self)
+  }
+
+  claim @earshot.heard == old @earshot.heard and identical(@sent, old @sent)
+
   if @stage is not :giving_change { return }
   @stage = :listening
   @was_repeated = true
@@ -64,10 +115,16 @@ pub fn Stop.repeat_calls(edit self) {
 }
 
 pub fn Stop.finish_change(edit self) {
+  claim @stage == if old @stage is :giving_change { :paying_driver } else { old @stage }
+  claim identical(self, Stop { ..old self, stage: @stage })
+
   if @stage is :giving_change { @stage = :paying_driver }
 }
 
 pub fn Stop.return_to_change(edit self) {
+  claim @stage == if old @stage is :paying_driver { :giving_change } else { old @stage }
+  claim identical(self, Stop { ..old self, stage: @stage })
+
   if @stage is :paying_driver { @stage = :giving_change }
 }
 
@@ -85,4 +142,23 @@ pub fn Stop.tell_driver(edit self, total: Amount?) -> Marking? {
   marking = mark(@earshot.heard, @sent, total, was_repeated: @was_repeated)
   @stage = :marked(marking)
   marking
+}
+
+// Whatever the player did, the review asks about each call that was dealt exactly once, and its
+// debts add up to the books beside it. A latecomer is left out only if no change went back to bring
+// them on.
+pub proof fn every_call_is_asked_about_once(stop: Stop, marking: Marking) {
+  require stop.stage == :marked(marking)
+
+  claim is_permutation(marking.debts(), stop.earshot.heard)
+  claim every turn in stop.script.turns { marking.debts().count_of(turn.call) == 1 }
+  claim if stop.script.latecomer is some(turn) and stop.sent.size > 0 {
+    marking.debts().count_of(turn.call) == 1
+  }
+
+  claim marking.debts().sum(call => call.change()) == marking.books.owed
+
+  prove every turn in stop.script.turns { stop.earshot.heard.has(turn.call) }
+
+  marks_match_the_books(stop.earshot.heard, stop.sent, marking.total, stop.was_repeated)
 }

@@ -36,6 +36,22 @@ test "a call that's repeated is owed only once" {
   expect stop.earshot.heard == [back_call] and stop.was_repeated
 }
 
+test "a replay after the latecomer has both calls, and each is still owed once" {
+  var stop = after_first_call()
+  stop.send(:back, 6400)
+  stop.finish_turn()
+  stop.repeat_calls()
+  for call in [back_call, first_call] {
+    expect stop.earshot.on_show()?.call == call
+    stop.finish_turn()
+  }
+
+  stop.finish_change()
+  marking = stop.tell_driver(6000) else panic("not marked")
+  expect (marking.books.handed, marking.books.fares, marking.books.owed) == (15_000, 6000, 9000)
+  expect marking.mistakes() == [:forgotten]
+}
+
 test "a stop is marked only once" {
   var stop = after_first_call()
   stop.finish_change()

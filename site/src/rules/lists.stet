@@ -1,4 +1,4 @@
-// A fact about lists that the proofs share.
+// Facts about lists that the proofs share.
 
 pub proof fn same_items_once_each<T: Exact>(these: [T], those: [T]) {
   require these.all_distinct(item => item) and those.all_distinct(item => item)
@@ -18,4 +18,17 @@ proof fn counted_once<T: Exact>(items: [T], wanted: T) {
   claim items.count_of(wanted) == if items.has(wanted) { 1 } else { 0 }
 
   if items.size > 0 { counted_once(items[..items.size - 1], wanted) }
+}
+
+pub proof fn sums_agree<A: Exact, B: Exact>(
+  these: [A],
+  f: fn(A) -> Int,
+  those: [B],
+  g: fn(B) -> Int,
+) {
+  require these.size == those.size
+  require every at in 0..these.size { f(these[at]) == g(those[at]) }
+  claim these.sum(f) == those.sum(g)
+
+  if these.size > 0 { sums_agree(these[1..], f, those[1..], g) }
 }

@@ -1,8 +1,9 @@
 // A trip is four stops on one route, at one fare.
 import random { Rng }
 import ./books { Books }
-import ./call { Fare }
+import ./call { Call, Fare }
 import ./dealer { deal }
+import ./lists { sums_agree }
 import ./marking { Marking }
 import ./mistake { Mistake }
 import ./progress { Progress }
@@ -19,8 +20,16 @@ pub type Trip {
 }
   // The route has a name for every stop that the taxi comes to.
   claim @earlier.size < stops_per_trip
+  // The taxi never leaves a stop that hasn't been marked.
+  claim every stop in @earlier { stop.stage is :marked(_) }
 
 pub fn Trip.new(seed: Int, progress: Progress) -> Trip {
+  claim result.route == route_at(progress.sums_level()) and result.route.fares.has(result.fare)
+  claim result.stop.script.is_dealt_for(progress, result.fare)
+    and result.stop.earshot.heard.is_empty()
+  claim result.started_at == progress and result.earlier.is_empty()
+  claim before deal(_, dealt_for, _) { dealt_for == progress }
+
   var rng = random.new(seed)
   route = route_at(progress.sums_level())
   fare = rng.choice(route.fares) else panic("Every route has a fare.")
@@ -32,6 +41,17 @@ pub fn Trip.is_at_last_stop(self) -> Bool { @earlier.size == stops_per_trip - 1 
 
 // The next stop is dealt from the levels as they now stand, but the fare stays the same.
 pub fn Trip.drive_on(edit self, progress: Progress) {
+  claim if old @stop.stage is :marked(_) and old @earlier.size < stops_per_trip - 1 {
+    identical(@earlier, old @earlier + [old @stop])
+      and @stop.script.is_dealt_for(progress, @fare)
+      and @stop.earshot.heard.is_empty()
+  } else {
+    identical(self, old self)
+  }
+
+  claim @fare == old @fare and @route == old @route and @started_at == old @started_at
+  claim before deal(_, dealt_for, _) { dealt_for == progress }
+
   if @stop.stage is not :marked(_) or @is_at_last_stop() { return }
   next = Stop(deal(edit @rng, progress, @fare))
   @earlier.push(replace(edit @stop, next))
@@ -40,9 +60,54 @@ pub fn Trip.drive_on(edit self, progress: Progress) {
 fn Trip.stops(self) -> List<Stop> { @earlier + [@stop] }
 
 pub fn Trip.markings(self) -> List<Marking> {
+  claim result.size == @earlier.size + if @stop.stage is :marked(_) { 1 } else { 0 }
+  claim every at, marking in result { (@earlier + [@stop])[at].stage == :marked(marking) }
+
   @stops().filter_map(stop => if stop.stage is :marked(marking) { some(marking) } else { none })
 }
 
 pub fn Trip.mistakes(self) -> List<Mistake> { @markings().flat_map(marking => marking.mistakes()) }
 
-pub fn Trip.books(self) -> Books { Books.of(@stops().flat_map(stop => stop.earshot.heard)) }
+pub fn Trip.books(self) -> Books {
+  // Each call that was heard on the trip is counted exactly once.
+  claim result.handed == @sum_of_calls(call => call.tender.cents)
+  claim result.fares == @sum_of_calls(call => call.people * call.fare)
+  claim result.owed == @sum_of_calls(call => call.change())
+
+  Books.of(@stops().flat_map(stop => stop.earshot.heard))
+}
+
+pub spec fn Trip.sum_of_calls(self, cents: fn(Call) -> Int) -> Int {
+  @earlier.sum(stop => stop.earshot.heard.sum(cents)) + @stop.earshot.heard.sum(cents)
+}
+
+// The cash-up agrees with the books that the reviews showed.
+pub proof fn cash_up_adds_up_the_reviews(trip: Trip) {
+  require trip.stop.stage is :marked(_)
+
+  claim trip.books().handed == trip.markings().sum(marking => marking.books.handed)
+  claim trip.books().fares == trip.markings().sum(marking => marking.books.fares)
+  claim trip.books().owed == trip.markings().sum(marking => marking.books.owed)
+
+  spec stops = trip.earlier + [trip.stop]
+  spec markings = trip.markings()
+  prove every at in 0..stops.size { markings[at].books == Books.of(stops[at].earshot.heard) }
+  sums_agree(
+    stops,
+    stop => stop.earshot.heard.sum(call => call.tender.cents),
+    markings,
+    marking => marking.books.handed,
+  )
+  sums_agree(
+    stops,
+    stop => stop.earshot.heard.sum(call => call.people * call.fare),
+    markings,
+    marking => marking.books.fares,
+  )
+  sums_agree(
+    stops,
+    stop => stop.earshot.heard.sum(call => call.change()),
+    markings,
+    marking => marking.books.owed,
+  )
+}

@@ -1,4 +1,5 @@
 import ./game
+import ./saved
 import ./views/cash_up { CashUp }
 import ./views/questions { press_key }
 import ./views/rank { Rank }
@@ -6,6 +7,17 @@ import ./views/ride { Ride }
 import ./voice { BrowserVoice, Voice }
 
 with Voice = BrowserVoice {}
+
+// Whatever handler or task asks, only the marking of the stop that's on the screen moves the
+// levels.
+claim before saved.record(marking) { game.trip?.stop.stage == :marked(marking) }
+
+claim never uses Storage.set except [
+  saved.record,
+  saved.choose_level,
+  saved.choose_pace,
+  saved.set_spoken,
+]
 
 // Each screen starts at its top, and a call never plays while the taxi is scrolled out of sight.
 task scroll_to_top {

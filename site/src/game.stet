@@ -3,6 +3,7 @@ import ./rules/call { Row }
 import ./rules/dealer { Turn }
 import ./rules/money { Amount }
 import ./rules/progress { Progress }
+import ./rules/routes { route_at }
 import ./rules/trip { Trip }
 import ./saved
 import ./voice { Voice }
@@ -35,6 +36,10 @@ pub live turn: Turn? = if @is_moving and @cue != :quiet {
 pub live heckle = if @cue == :interrupted { @turn?.heckle } else { none }
 
 pub fn start_trip() {
+  claim @trip is some(now)
+    and now.stop.script.is_dealt_for(old saved.progress, now.fare)
+    and now.route == route_at((old saved.progress).sums_level())
+
   @trip = Trip(Random.below(1_000_000_000), saved.progress)
   @has_arrived = false
   @is_paused = false
@@ -46,6 +51,8 @@ pub fn set_paused(is_paused: Bool) { @is_paused = is_paused and @is_listening }
 
 // A call only counts as heard if it's on the screen.
 pub fn finish_turn() {
+  claim if old @turn is none { identical(@trip, old @trip) }
+
   if @turn is none { return }
   if edit @trip is some(trip) { trip.stop.finish_turn() }
   @cue = :quiet
@@ -80,9 +87,14 @@ pub fn tell_driver(total: Amount?) {
 }
 
 pub fn drive_on() {
+  claim if old @trip is some(was) and was.stop.stage is :marked(_) and not was.is_at_last_stop() {
+    @trip is some(now) and now.stop.script.is_dealt_for(old saved.progress, was.fare)
+  }
+
+  progress = saved.progress
   if edit @trip is some(trip) {
     @has_arrived = trip.is_at_last_stop() and trip.stop.stage is :marked(_)
-    trip.drive_on(saved.progress)
+    trip.drive_on(progress)
   }
 }
 

@@ -75,6 +75,9 @@ table steps_in(move: Move) -> Int {
 
 // Starts one skill at the foot of a level that the player chose, if there is such a level.
 pub fn Progress.with_level(self, skill: Skill, level: Int) -> Progress {
+  claim every other: Skill { other == skill or result.step(other) == @step(other) }
+  claim if 1 <= level <= top_level(skill) { result.level(skill) == level } else { result == self }
+
   if level < 1 or level > top_level(skill) { return self }
   step = (level - 1) * steps_per_level
   match skill {

@@ -5,7 +5,7 @@ pub data Heard { row: Text, words: Text, people: Int, handed: Int, fare: Int }
 
 pub fn Heard.change(self) -> Int { @handed - @people * @fare }
 
-table number_in(words: Str) -> Int {
+pub table number_in(words: Str) -> Int {
   "One"                  => 1
   "Two"                  => 2
   "Three"                => 3

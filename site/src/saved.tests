@@ -40,6 +40,37 @@ test "the right change at the wrong row lowers the memory and not the sums" {
   expect steps(tab) == (7, 7) and text_of(tab, ".level") == "level 4 | 4 open debts"
 }
 
+test "after a mix-up the next stop has one debt fewer, and money from the same sums level" {
+  tab = start_with(6, 8)
+  calls = listen(tab)
+  player.send(tab, calls[1].row, calls[0].change())
+  tab.click("That’s everyone")
+  tell_driver(tab, fares_in(calls) + 50)
+  tab.click("Next stop")
+
+  // Level 4 is the first with no twenties, thirties or forties.
+  next = listen(tab)
+  expect steps(tab) == (6, 7) and next.size == 4
+  expect next.all(call => call.fare == calls[0].fare and call.handed >= 5000)
+}
+
+test "a row that's forgotten in the driver's total too doesn't make the sums easier" {
+  tab = start_with(6, 4)
+  calls = give_change(tab, (index, call) => if index == 0 { none } else { rightly(call) })
+  tell_driver(tab, fares_in(calls[1..]))
+  expect tab.texts(css(".verdict")).filter(it => it != "Right") == ["Forgotten", "Follows on"]
+  expect steps(tab) == (7, 3)
+}
+
+test "a stop counts once, however the driver is answered" {
+  tab = start_with(6, 4)
+  _ = give_change(tab, (_, call) => rightly(call))
+  tab.click("I’ve lost count")
+  for key in ["enter", "d", "1", "enter"] { tab.press(key) }
+  tab.click("End trip")
+  expect steps(tab) == (7, 3) and tab.is_visible("Your last 1 stop")
+}
+
 test "a mix-up holds the sums even beside a bad sum, and the page says why" {
   tab = start_with(6, 8)
   calls = listen(tab)

@@ -63,7 +63,6 @@ pub fn deal(edit rng: Rng, progress: Progress, fare: Fare) -> Script {
 
   var turns = List<Turn>()
   prove rows.all_distinct(row => row)
-  prove rows.size >= progress.debts()
   for index, row in rows {
     invariant turns.size == index
     invariant every at, turn in turns {

@@ -164,12 +164,9 @@ pub proof fn forgetting_is_not_a_bad_sum(
 
   claim before.after(mark(calls, sent, total, was_repeated: was_repeated)).sums >= before.sums
 
-  prove every row: Row { not got_bad_sum(calls, sent, row) }
   prove if total is some(cents) and is_new_mistake(calls, sent, cents) {
     is_whole_fares(calls, cents)
   }
-
-  prove not has_bad_sum(calls, sent, total)
 
   sums_follow_the_arithmetic(before, calls, sent, total, was_repeated)
 }
@@ -205,14 +202,10 @@ proof fn right_change_adds_up(calls: [Call], sent: Sent) {
 
   spec paid = sent.entry_list().map(entry => (entry.key, Int(entry.value)))
   spec owed = calls.map(call => (call.row, call.change()))
-  prove paid.all_distinct(it => it.0) and owed.all_distinct(it => it.0)
-  prove every it in paid { owed.has(it) }
   prove every call in calls { call_from(calls, call.row) == call }
   prove every it in owed { paid.has(it) }
   same_items_once_each(paid, owed)
-  permutation_sum(paid, owed, it => it.1)
   prove paid.sum(it => it.1) == sent.values().sum()
-  prove owed.sum(it => it.1) == calls.sum(call => call.change())
   prove calls.sum(call => call.change()) + calls.sum(call => call.people * call.fare)
     == calls.sum(call => call.tender.cents)
 }

@@ -60,13 +60,8 @@ pub proof fn marks_match_the_books(calls: [Call], sent: Sent, total: Amount?, wa
   claim every call in calls { marking.debts().count_of(call) == 1 }
   claim marking.debts().sum(call => call.change()) == marking.books.owed
 
-  prove every call in calls { call_from(calls, call.row) == call }
-  prove every call in calls { marking.debts().has(call) }
-  prove every call in marking.debts() { calls.has(call) }
-  prove marking.marks.all_distinct(marked => marked.row)
   debts_are_distinct(marking.marks)
   same_items_once_each(marking.debts(), calls)
-  permutation_sum(marking.debts(), calls, call => call.change())
 }
 
 proof fn debts_are_distinct(marks: [Mark]) {

@@ -91,7 +91,6 @@ pub proof fn cash_up_adds_up_the_reviews(trip: Trip) {
 
   spec stops = trip.earlier + [trip.stop]
   spec markings = trip.markings()
-  prove every at in 0..stops.size { markings[at].books == Books.of(stops[at].earshot.heard) }
   sums_agree(
     stops,
     stop => stop.earshot.heard.sum(call => call.tender.cents),

@@ -75,6 +75,12 @@ test "no route has smaller fares, groups or notes than the one before it" {
   }
 }
 
+test "each level's fares start higher than the last one's" {
+  for level in 2..=8 {
+    expect (route_at(level).fares.min() else 0) > (route_at(level - 1).fares.min() else 0)
+  }
+}
+
 test "nobody pays with a note that they could have kept" {
   calls = possible_calls(route_at(1), 1500, :back).map(call => call.words())
   expect calls == [

@@ -77,6 +77,9 @@ pub fn reaction(mark: Mark) -> Text {
 }
 
 pub fn headline(marking: Marking) -> Str {
+  claim (result == "Right to the cent")
+    == (not marking.counts_against(:sums) and not marking.counts_against(:memory))
+
   match (marking.counts_against(:sums), marking.counts_against(:memory)) {
     (false, false) => "Right to the cent"
     (true, false) => "You remembered, but a sum slipped"

@@ -38,3 +38,15 @@ test "each mistake in the driver's total is put in words" {
   expect total_words(5950) == "You said R59.50, which is R0.50 short."
   expect total_words(none) == "You lost count."
 }
+
+fn headline_for(amounts: [(Row, Int)]) -> Text {
+  headline(mark(two_calls, sent_in_rands(amounts), 6000))
+}
+
+test "the headline says which kinds of mistake there were" {
+  expect headline_for([(:back, 64), (:first, 26)]) == "Right to the cent"
+  expect headline_for([(:back, 63), (:first, 26)]) == "You remembered, but a sum slipped"
+  expect headline_for([(:back, 64)]) == "Good sums, but memory slipped"
+  expect headline_for([]) == "Memory slipped"
+  expect headline_for([(:back, 63)]) == "A slip of each kind"
+}

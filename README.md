@@ -27,11 +27,11 @@ An answer gets the first of these that fits.
 | Nothing, because its change went to another row | Still waiting | Counted at that other row |
 | Nothing | Forgotten | Memory |
 | Another row's change, or money when it never paid | Wrong row | Memory |
-| The right change for another number of people | Miscounted group | Memory |
-| The right change from another note, more than R10 apart | Wrong note | Memory |
+| The right change for another number of people, from one to four | Miscounted group | Memory |
+| The right change from a single banknote or another row's money, more than R10 from what was paid | Wrong note | Memory |
 | Anything else | Bad sum | Sums |
 
-A wrong total for the driver costs nothing more if it follows from the change that you sent. Otherwise it's a miscount if it's a whole number of fares, and a bad sum if it isn't. That number can be up to 15, or four for each row that paid if that's more. "I've lost count" counts against memory.
+A wrong total for the driver costs nothing more if it follows from the change that you sent: it's what that leaves of all the money, or of the money from the rows that you didn't forget. Otherwise it's a miscount if it's a whole number of fares, and a bad sum if it isn't. That number can be up to 15, or four for each row that paid if that's more. "I've lost count" counts against memory.
 
 The page only sees your answer, so a bad sum that happens to equal another row's change is read as a wrong row, and a wild guess is read as a bad sum.
 
@@ -43,27 +43,43 @@ The page only sees your answer, so a bad sum that happens to equal another row's
 
 ## The rules it keeps
 
-**Proved,** for every input, of the code in site/src/rules:
+**Proved,** for every input, of calls that return. The files are in site/src/rules.
 
 - **Money handed forward equals fares plus change owed, to the cent,** for each call and for any list of calls (call.stet, books.stet).
-- **The right change sent to the wrong row counts against memory and never makes the sums easier.** Memory falls a step unless it's at the bottom, and the sums don't fall, whatever else was answered at that stop (progress.stet).
-- **Every debt asked about was shown earlier in the trip.** A stop's marks and the driver's total come only from calls that were heard. A call is only heard by first being the one on show, and nothing is asked while a call is on show (earshot.stet, stop.stet). That the page really draws the call on show, for its full time and not in a hidden tab, is only tested.
-- Change is marked right exactly when it's what that row is owed, and the driver's total exactly when it's the fares. Change for the wrong number of people is named as a miscount, unless it's also another row's change (change.stet, driver.stet).
-- Each skill falls only for a mistake of its own kind, and someone who only forgets rows, miscounts groups or loses count never gets easier sums (progress.stet).
+  - A review's books are those of the calls that were heard, and its rows' debts add up to the change in them (marking.stet, stop.stet).
+  - The cash-up's books count each of the trip's calls once, and are the sum of the reviews' books (trip.stet).
+- **The right change sent to the wrong row counts against memory and never makes the sums easier.** Memory falls a step unless it's at the bottom, and the sums don't fall, whatever else was answered at that stop (fairness.stet).
+  - Each stop is dealt from the levels that it's given. Its calls are chosen from all that the sums level allows at the trip's fare, and memory sets how many come before any latecomer. A trip's fare is one of its starting level's (dealer.stet, trip.stet).
+- **Every debt asked about was shown earlier in the trip.** A stop is marked only on calls that were heard. A call is only heard by first being the one on show, and nothing is asked while a call is on show (earshot.stet, stop.stet).
+  - Each call that's dealt is shown and then asked about exactly once, however often it's repeated. A latecomer is neither shown nor asked about if no change goes back.
+  - No row pays twice at a stop (dealer.stet).
+- Change is marked right exactly when it's what that row is owed, and the driver's total exactly when it's the fares. Every other verdict is true of what was sent, as is the row, note or number of people that it names (change.stet, driver.stet). A stop is "Right to the cent" exactly when every answer is right (fairness.stet, wording.stet).
+- Each level moves just as "How mistakes are told apart" says, in terms of the amounts that were owed and answered. So a bad sum does lower the sums, and each skill falls only for a mistake of its own kind. After a mix-up, the proof leaves open whether the sums stay or rise (fairness.stet).
+- Someone who only forgets rows, miscounts groups or loses count never gets easier sums, even if the driver's total is out because of it. That covers a total of up to four fares for each row that paid, and what their change leaves of all the money, or of the money from the rows that they sent it to. It doesn't cover a group that's taken for five or more (fairness.stet).
+- Recording a stop moves the levels by that stop's marking, and adds it to the latest 40 (logbook.stet).
+
+**Proved of the page,** on Stet's experimental model of its state (app.stet, game.stet):
+
+- Starting a trip and driving on both deal from the saved levels.
+- `game.finish_turn` counts no call as heard unless the page's state has it on show.
+- No handler records any marking but that of the current stop, and nothing but recording a stop or changing a setting writes to the browser's storage.
+
+**Checked at run time:** saved levels that are out of range are set aside when they're read.
 
 **Only tested:**
 
-- Which mistake is named in the other cases, including every wrong total for the driver.
-- That a bad sum does lower the sums, and that a marked stop reaches the saved levels exactly once.
-- That the calls dealt follow the two levels, and that no row pays twice at a stop.
-- Reading and writing amounts, and all the wording.
+- That the page really draws the call on show, for its full time and not in a hidden tab. One test pauses, hides and replays at random, and compares the review with the calls that it saw.
+- That a marked stop reaches the saved levels exactly once.
+- The routes themselves: that a higher level has no smaller fares, groups or notes. Also that a level's calls all come up, that nobody pays with a note that they could have kept, and that no two rows are owed the same at a route's own fares.
+- Whether an unpaid row is called "Forgotten" or "Still waiting" at a stop with a mix-up, whether a total then "follows on", and the cash-up's tally and counts.
+- Reading and writing amounts, and the rest of the wording, including the words of a call.
 - Everything on the screen. The page tests play as a person would, reading the calls off the page and doing their own sums. They cover the review, the cash-up, the charts, saving, two tabs at once, and phone layouts.
 
 **Neither:** how the voice sounds. The tests check what it's asked to say. The page has only been tried in Chromium, and not with a screen reader.
 
 ## The code
 
-site/src/rules has the rules, with no state or views. game.stet has the trip and its clock, answer.stet the answer that's being typed, and saved.stet what the browser keeps. The screens are in site/src/views, each with its own styles. player.tests is the simulated player that the page tests share.
+site/src/rules has the rules, with no state or views. There, fairness.stet and lists.stet hold only proofs. game.stet has the trip and its clock, answer.stet the answer that's being typed, and saved.stet what the browser keeps. The screens are in site/src/views, each with its own styles. player.tests is the simulated player that the page tests share.
 
 It uses Stet's look and icons. It leaves out two parts that might have fitted:
 

@@ -1,6 +1,6 @@
-// When each level moves, said only in terms of what was owed and what was answered. Nothing here
-// runs. It's written apart from the judging, and mustn't borrow from it, so that a slip in a
-// verdict or in the table of mistakes can't change both.
+// When each level moves, said in terms of what was owed and what was answered. Nothing here runs.
+// The definitions mustn't use a verdict or the table of mistakes, or one slip could change both the
+// code and what it's checked against.
 import ./call { Call, Fare, Row }
 import ./change { Sent, call_from, is_from_another_note }
 import ./driver

@@ -1,4 +1,5 @@
 import ./call { Call }
+import ./progress { Progress }
 import ./samples { back_call, first_call }
 
 const with_latecomer = Script([Turn { call: back_call }], latecomer: Turn { call: first_call })
@@ -26,6 +27,22 @@ test "the latecomer cuts in after the first change, and is then owed too" {
 test "a latecomer who never got to call is never asked about" {
   var stop = after_first_call()
   expect rows_marked(edit stop) == [:back]
+}
+
+test "right change that goes to the latecomer's row is still a wrong row" {
+  var stop = after_first_call()
+  stop.send(:first, 6400)
+
+  // The player pays whoever calls, and then gives the driver a bad sum.
+  if stop.earshot.on_show() is some(turn) {
+    stop.finish_turn()
+    stop.send(turn.call.row, Amount(turn.call.change()))
+  }
+
+  stop.finish_change()
+  marking = stop.tell_driver(3700) else panic("not marked")
+  expect (marking.mistakes(), Progress { sums: 6 }.after(marking).sums)
+    == ([:wrong_row, :bad_sum], 6)
 }
 
 test "a call that's repeated is owed only once" {

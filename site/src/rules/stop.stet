@@ -27,6 +27,11 @@ pub type Stop {
       == (@earshot.heard.has(call) or @earshot.has_in_queue(call) or @latecomer?.call == call)
   }
   claim @earshot.heard.all_distinct(call => call.row)
+  // Nobody first calls from a row that already holds change. A row holds one amount, so paying them
+  // would wipe out a mistake, and not paying them would be marked as a sum that was never done.
+  claim every call: Call {
+    if @earshot.has_in_queue(call) and @sent.has(call.row) { @earshot.heard.has(call) }
+  }
   // The latecomer only stays quiet for as long as no change has gone back.
   claim if @latecomer is not none { @latecomer == @script.latecomer and @sent.size == 0 }
   // Every debt that's asked about was shown earlier, and so was every fare in the driver's total.

@@ -12,7 +12,7 @@ A mental arithmetic drill for the *gaatjie*, the fare collector on a Cape Town m
 A trip is four stops at one fare. At each stop:
 
 1. **Catch the calls.** "Three from a hundred" shows beside its row for a few seconds.
-2. **Send back the change.** Pick a row, type its change, and send it. Sometimes a latecomer cuts in. Until you've answered the driver, you can replace an amount or take it back. With a keyboard, ↑ and ↓ pick the row, Enter sends, and D finishes.
+2. **Send back the change.** Pick a row, type its change, and send it. Sometimes a latecomer cuts in, but never from a row that already holds change. Until you've answered the driver, you can replace an amount or take it back. With a keyboard, ↑ and ↓ pick the row, Enter sends, and D finishes.
 3. **Tell the driver** what he should hold from this stop, and read what went wrong.
 
 On the first screen you can set either level, choose the pace (one has no time limit), and have the calls said aloud. The browser keeps your levels and your last 40 stops. A reload ends the trip. The places are real, and the fares are made up.
@@ -51,7 +51,7 @@ The page only sees your answer, so a bad sum that happens to equal another row's
 - **The right change sent to the wrong row counts against memory and never makes the sums easier.** Memory falls a step unless it's at the bottom, and the sums don't fall, whatever else was answered at that stop (fairness.stet).
   - Each stop is dealt from the levels that it's given. Its calls are chosen from all that the sums level allows at the trip's fare, and memory sets how many come before any latecomer. A trip's fare is one of its starting level's (dealer.stet, trip.stet).
 - **Every debt asked about was shown earlier in the trip.** A stop is marked only on calls that were heard. A call is only heard by first being the one on show, and nothing is asked while a call is on show (earshot.stet, stop.stet).
-  - Each call that's dealt is shown and then asked about exactly once, however often it's repeated. A latecomer is neither shown nor asked about if no change goes back.
+  - Each call that's dealt is shown and then asked about exactly once, however often it's repeated. A latecomer is neither shown nor asked about if no change goes back, or if their own row holds some from the first amount on.
   - No row pays twice at a stop (dealer.stet).
 - Change is marked right exactly when it's what that row is owed, and the driver's total exactly when it's the fares. Every other verdict is true of what was sent, as is the row, note or number of people that it names (change.stet, driver.stet). A stop is "Right to the cent" exactly when every answer is right (fairness.stet, wording.stet).
 - Each level moves just as "How mistakes are told apart" says, in terms of the amounts that were owed and answered. So a bad sum does lower the sums, and each skill falls only for a mistake of its own kind. After a mix-up, the proof leaves open whether the sums stay or rise (fairness.stet).

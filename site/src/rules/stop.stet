@@ -32,8 +32,10 @@ pub type Stop {
   claim every call: Call {
     if @earshot.has_in_queue(call) and @sent.has(call.row) { @earshot.heard.has(call) }
   }
-  // The latecomer only stays quiet for as long as no change has gone back.
-  claim if @latecomer is not none { @latecomer == @script.latecomer and @sent.size == 0 }
+  // The latecomer only stays quiet while no change has gone back, or their own row holds some.
+  claim if @latecomer is some(turn) {
+    @latecomer == @script.latecomer and (@sent.size == 0 or @sent.has(turn.call.row))
+  }
   // Every debt that's asked about was shown earlier, and so was every fare in the driver's total.
   claim if @stage is :marked(marking) {
     (every marked in marking.marks {
@@ -76,7 +78,7 @@ pub fn Stop.finish_turn(edit self) {
   if @earshot.on_show() is none { @stage = :giving_change }
 }
 
-// Sending to a row again replaces what it had. The first change to go back brings on the latecomer.
+// Sending to a row again replaces what it had.
 pub fn Stop.send(edit self, row: Row, amount: Amount) {
   claim if old @stage is :giving_change {
     @sent.get(row) == amount
@@ -87,20 +89,27 @@ pub fn Stop.send(edit self, row: Row, amount: Amount) {
   claim every other: Row { other == row or @sent.get(other) == (old @sent).get(other) }
   claim @earshot.heard == old @earshot.heard and @was_repeated == old @was_repeated
 
-  if @stage is not :giving_change { return }
-  @sent[row] = amount
-  if @latecomer.take() is some(turn) {
-    @stage = :listening
-    @earshot.line_up([turn])
-  }
+  @set_change(row, amount)
 }
 
 pub fn Stop.take_back(edit self, row: Row) {
   claim if old @stage is :giving_change { not @sent.has(row) } else { identical(self, old self) }
   claim every other: Row { other == row or @sent.get(other) == (old @sent).get(other) }
-  claim identical(self, Stop { ..old self, sent: @sent })
+  claim @earshot.heard == old @earshot.heard and @was_repeated == old @was_repeated
 
-  if @stage is :giving_change { _ = @sent.swap_remove(row) }
+  @set_change(row, none)
+}
+
+// The latecomer cuts in once some change has gone back, as long as none of it is at their own row.
+fn Stop.set_change(edit self, row: Row, change: Amount?) {
+  if @stage is not :giving_change { return }
+  if change is some(amount) { @sent[row] = amount } else { _ = @sent.swap_remove(row) }
+
+  turn = @latecomer else return
+  if @sent.size == 0 or @sent.has(turn.call.row) { return }
+  @latecomer = none
+  @stage = :listening
+  @earshot.line_up([turn])
 }
 
 // Everyone who has paid so far says it again, and this time nobody shouts across them.
@@ -150,8 +159,8 @@ pub fn Stop.tell_driver(edit self, total: Amount?) -> Marking? {
 }
 
 // Whatever the player did, the review asks about each call that was dealt exactly once, and its
-// debts add up to the books beside it. A latecomer is left out only if no change went back to bring
-// them on.
+// debts add up to the books beside it. A latecomer is left out only if they never called, since no
+// change went back or their own row held some.
 pub proof fn every_call_is_asked_about_once(stop: Stop, marking: Marking) {
   require stop.stage == :marked(marking)
 
@@ -159,6 +168,7 @@ pub proof fn every_call_is_asked_about_once(stop: Stop, marking: Marking) {
   claim every turn in stop.script.turns { marking.debts().count_of(turn.call) == 1 }
   claim if stop.script.latecomer is some(turn) and stop.sent.size > 0 {
     marking.debts().count_of(turn.call) == 1
+      or (stop.sent.has(turn.call.row) and not stop.earshot.heard.has(turn.call))
   }
 
   claim marking.debts().sum(call => call.change()) == marking.books.owed

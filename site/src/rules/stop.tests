@@ -45,6 +45,15 @@ test "right change that goes to the latecomer's row is still a wrong row" {
     == ([:wrong_row, :bad_sum], 6)
 }
 
+test "a latecomer whose row holds change waits until it's taken back" {
+  var stop = after_first_call()
+  stop.send(:first, 6400)
+  stop.send(:back, 6400)
+  expect stop.stage == :giving_change
+  stop.take_back(:first)
+  expect stop.stage == :listening and stop.earshot.on_show()?.call == first_call
+}
+
 test "a call that's repeated is owed only once" {
   var stop = after_first_call()
   stop.repeat_calls()

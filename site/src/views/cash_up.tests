@@ -48,16 +48,12 @@ fn row_behind(row: Str) -> Text { player.rows[(player.index_of(row) + 1) % 5] }
 
 test "money for a row that never paid is a mistake, but not a debt" {
   tab = start_with(0, 0)
-  var debts = 0, strays = 0
+  var debts = 0
   for button in ["Next stop", "Next stop", "Next stop", "Cash up"] {
-    calls = play_stop(tab, call => (row_behind(call.row), 1))
-    debts += calls.size
-
-    // If a latecomer sits in that row, their own change replaces the stray cent.
-    if calls.all(call => call.row != row_behind(calls[0].row)) { strays += 1 }
+    debts += play_stop(tab, call => (row_behind(call.row), 1)).size
     tab.click(button)
   }
 
-  expect strays > 0 and tab.texts(css(".tally > div")).has("Wrong row {strays}")
+  expect tab.texts(css(".tally > div")).has("Wrong row 4")
   expect tab.texts(css(".figures dd"))[1] == "{debts - 4} of {debts}"
 }

@@ -86,7 +86,7 @@ view RowPicker(row: Row, sent: Amount?) {
       title="Take it back"
       on.click={
         game.take_back(row)
-        focus_amount()
+        if not game.is_listening { focus_amount() }
       }
     >
       {rands(amount)}

@@ -39,6 +39,18 @@ test "a latecomer cuts in once the change has started, and is owed like the rest
   expect tab.is_visible(css("{lane_of(latecomer.row)} .reaction.tone-memory"))
 }
 
+test "taking change back from the latecomer's row lets them call, and the keys work afterward" {
+  tab = start()
+  calls = listen(tab)
+  late_row = "third row"  // That's where the first stop that a test is dealt has its latecomer.
+  send(tab, late_row, 100)
+  send(tab, calls[0].row, calls[0].change())
+  expect listen(tab).is_empty()
+  tab.click("Take back R1 from the {late_row}")
+  expect listen(tab).map(call => call.row) == [late_row]
+  expect tab.is_focused("Change")
+}
+
 test "the complaint comes from the row that was short-changed" {
   tab = start()
   calls = play_stop(tab, call => (call.row, call.change() - 50))

@@ -36,6 +36,13 @@ test "wrong subtraction is called a bad sum" {
   expect text_of(tab, ".reaction.tone-sums") == "This is R0.50 short!"
 }
 
+test "R10 too much is called a bad sum, at the first level with five debts" {
+  tab = player.start_with(0, 8)
+  calls = give_change(tab, (_, call) => (call.row, call.change() + 1000))
+  player.tell_driver(tab, fares_in(calls))
+  expect faults(tab) == List.filled(5, "Bad sum")
+}
+
 test "change for the wrong number of people is called a miscount" {
   tab = start()
   _ = play_stop(tab, call => (call.row, call.handed - (3 - call.people) * call.fare))

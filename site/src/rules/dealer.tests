@@ -1,3 +1,5 @@
+import ./change { judge }
+import ./money { Amount }
 import ./progress { SumsLevel }
 
 fn all_calls(script: Script) -> List<Call> {
@@ -42,6 +44,22 @@ test "on a route's own fares, no two rows are owed the same" (seed: Int, progres
   for fare in route_at(progress.sums_level()).fares {
     calls = all_calls(deal(edit rng, progress, fare))
     expect Set.of(calls.map(call => call.change())).size == calls.size
+  }
+}
+
+// The three steps that a trip can move the sums by make at most two levels.
+test "at any stop of any trip, change that's R10 out is a bad sum" (seed: Int, progress: Progress) {
+  var rng = random.new(seed)
+  level = progress.sums_level()
+  for departure in max(level - 2, 1)..=min(level + 2, 8) {
+    for fare in route_at(departure).fares {
+      calls = all_calls(deal(edit rng, progress, fare))
+      for call in calls {
+        for amount in [1000, -1000].filter_map(slip => Amount.of(call.change() + slip)) {
+          expect judge(calls, Map.of([amount], it => (call.row, it)), call.row) == :bad_sum
+        }
+      }
+    }
   }
 }
 

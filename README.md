@@ -33,7 +33,7 @@ An answer gets the first of these that fits.
 
 A wrong total for the driver costs nothing more if it follows from the change that you sent: it's what that leaves of all the money, or of the money from the rows that you didn't forget. Otherwise it's a miscount if it's a whole number of fares, and a bad sum if it isn't. That number can be up to 15, or four for each row that paid if that's more. "I've lost count" counts against memory.
 
-The page only sees your answer, so a bad sum that happens to equal another row's change is read as a wrong row, and a wild guess is read as a bad sum.
+The page only sees your answer, so a bad sum that happens to equal another row's change is read as a wrong row, and a wild guess is read as a bad sum. To keep that rare, no two rows are owed the same, or amounts that are just R10 apart.
 
 **Sums** has eight levels, which set the fare, the size of the groups and the notes. The fare changes only between trips. **Memory** has five, and is the number of debts that are open at once. A level is two steps. After each stop, a skill goes down a step if there was a mistake of its kind, and otherwise up. There are three exceptions:
 
@@ -70,7 +70,7 @@ The page only sees your answer, so a bad sum that happens to equal another row's
 
 - That the page really draws the call on show, for its full time and not in a hidden tab. One test pauses, hides and replays at random, and compares the review with the calls that it saw.
 - That a marked stop reaches the saved levels exactly once.
-- The routes themselves: that a higher level has no smaller fares, groups or notes. Also that a level's calls all come up, that nobody pays with a note that they could have kept, and that no two rows are owed the same at a route's own fares.
+- The routes themselves: that a higher level has no smaller fares, groups or notes. Also that a level's calls all come up, that nobody pays with a note that they could have kept, that no two rows are owed the same at a route's own fares, and that change which is R10 out is a bad sum.
 - Whether an unpaid row is called "Forgotten" or "Still waiting" at a stop with a mix-up, whether a total then "follows on", and the cash-up's tally and counts.
 - Reading and writing amounts, and the rest of the wording, including the words of a call.
 - Everything on the screen. The page tests play as a person would, reading the calls off the page and doing their own sums. They cover the review, the cash-up, the charts, saving, two tabs at once, and phone layouts.

@@ -61,6 +61,14 @@ pub fn deal(edit rng: Rng, progress: Progress, fare: Fare) -> Script {
   rows = rng.sample(Row.all, progress.debts() + if has_latecomer { 1 } else { 0 })
   shouts = rng.sample(heckles, rows.size)
 
+  // The smallest row has the fewest calls to choose from, so it chooses first.
+  var calls = List<Call>()
+  for row in rows.sorted_by(it => it.seats) {
+    invariant every call in calls { is_on_route(call, route, fare) }
+
+    calls.push(choose_call(edit rng, possible_calls(route, fare, row), calls))
+  }
+
   var turns = List<Turn>()
   prove rows.all_distinct(row => row)
   for index, row in rows {
@@ -69,7 +77,7 @@ pub fn deal(edit rng: Rng, progress: Progress, fare: Fare) -> Script {
       turn.call.row == rows[at] and is_on_route(turn.call, route, fare)
     }
 
-    call = choose_call(edit rng, possible_calls(route, fare, row), turns)
+    call = calls.first_where(it => it.row == row) else panic("Every row has chosen a call.")
     is_heckled = index == rows.size - 1 or rng.chance(0.4)
     heckle = if is_heckled { some(choose_heckle(edit rng, row, shouts[index])) } else { none }
     turns.push(Turn { call, heckle })
@@ -113,14 +121,18 @@ fn needs_every_note(call: Call) -> Bool {
   call.tender.notes().all(note => call.change() < note * 100)
 }
 
-// Two rows that are owed the same would hide a mix-up. With two that paid with the same money, a
-// miscount can look like a mix-up. So each is avoided whenever it can be.
-fn choose_call(edit rng: Rng, possible: [Call], earlier: [Turn]) -> Call {
+// Two rows that are owed the same would hide a mix-up. With two that are owed R10 apart, a dropped
+// borrow looks like a mix-up, and with two that paid with the same money, a miscount can. So each
+// is avoided whenever it can be, in that order.
+fn choose_call(edit rng: Rng, possible: [Call], others: [Call]) -> Call {
   claim possible.has(result)
 
-  distinct = possible.filter(call => earlier.all(turn => turn.call.change() != call.change()))
-  clearest = distinct.filter(call => earlier.all(turn => turn.call.tender != call.tender))
-  choice = rng.choice(clearest) else rng.choice(distinct) else rng.choice(possible)
+  distinct = possible.filter(call => others.all(other => other.change() != call.change()))
+  apart =
+    distinct.filter(call => others.all(other => (other.change() - call.change()).abs() != 1000))
+  clearest = apart.filter(call => others.all(other => other.tender != call.tender))
+  clear = rng.choice(clearest) else rng.choice(apart)
+  choice = clear else rng.choice(distinct) else rng.choice(possible)
   choice else panic("Every route takes a R50 note.")
 }
 

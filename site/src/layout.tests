@@ -42,6 +42,20 @@ test "the next stop's calls are in sight after scrolling down a long review" {
   expect is_in_window(tab, css(".scene"), 320, 480)
 }
 
+test "on a short phone, the calls are still in sight after a pause" {
+  set_time_limit(2m)
+  tab = open_with(15, 9)
+  tab.resize(320, 480)
+  tab.click("Start a trip")
+  tab.click("Pause")
+  tab.click("Carry on")
+  wait(2s)
+  for _ in 0..5 {
+    expect is_in_window(tab, css(".call"), 320, 480)
+    wait(4400ms)
+  }
+}
+
 test "clicking and typing at random, with the real voice on, never breaks the page" {
   set_time_limit(2m)
   tab = open_tab("/")

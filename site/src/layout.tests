@@ -1,5 +1,5 @@
 // These need a real browser's layout, so they run in Chromium.
-import test_tabs { BrowserTab, css, open_tab, wait }
+import test_tabs { BrowserTab, becomes_true, css, open_tab, wait }
 import ./player { listen, open_with, play_stop, rightly }
 
 with test_tabs
@@ -53,6 +53,33 @@ test "on a short phone, the calls are still in sight after a pause" {
   for _ in 0..5 {
     expect is_in_window(tab, css(".call"), 320, 480)
     wait(4400ms)
+  }
+}
+
+type Interruption = scroll | hide | pause | got_it
+
+test "each call comes on in sight, whatever moved the page before it" {
+  set_time_limit(3m)
+  interruption = each(Interruption.all)
+  tab = open_with(15, 9)
+  tab.resize(320, 440)
+  if interruption == :got_it { tab.click("Wait for me") }
+  tab.click("Start a trip")
+  for _ in 0..5 {
+    match interruption {
+      :scroll | :got_it => tab.scroll_by(css(".scene"), 0.0, 2000.0)
+      :hide => {
+        tab.hide()
+        tab.show()
+        tab.click("Carry on")
+      }
+      :pause => for button in ["Pause", "Carry on"] { tab.click(button) }
+    }
+
+    expect becomes_true(2s, () => tab.is_visible(css(".call")))
+    expect is_in_window(tab, css(".call"), 320, 440)
+    if interruption == :got_it { tab.click("Got it") }
+    expect becomes_true(5s, () => not tab.is_visible(css(".call")))
   }
 }
 

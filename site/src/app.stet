@@ -19,9 +19,16 @@ claim never uses Storage.set except [
   saved.set_spoken,
 ]
 
-// Each screen starts at its top, and a call never plays while the taxi is scrolled out of sight.
+// Each screen starts at its top.
 task scroll_to_top {
   restart on game.trip is none, game.has_arrived, game.is_listening
+
+  Window.scroll("html", 0, 0)
+}
+
+// In a short window, reaching a button scrolls the taxi out of sight, so each call brings it back.
+task scroll_to_call {
+  run while game.turn is not none
 
   Window.scroll("html", 0, 0)
 }

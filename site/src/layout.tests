@@ -56,6 +56,27 @@ test "on a short phone, the calls are still in sight after a pause" {
   }
 }
 
+// Whether the row and the words of the call are whole, in sight, and clear of any heckle.
+fn is_call_readable(tab: BrowserTab, width: Int, height: Int) -> Bool {
+  scene = tab.bounding_box(css(".scene"))
+  [css(".call .caller"), css(".call .words")].all(part => {
+    box = tab.bounding_box(part)
+    is_in_window(tab, part, width, height)
+      and box.x + box.width <= scene.x + scene.width
+      and box.y + box.height <= scene.y + scene.height
+      and not (tab.is_visible(css(".heckle")) and tab.bounding_box(css(".heckle")).overlaps(box))
+  })
+}
+
+test "a call can be read on half of a phone's screen" {
+  set_time_limit(2m)
+  tab = open_with(15, 9)
+  tab.resize(412, 400)
+  tab.click("Start a trip")
+  wait(2s)
+  expect is_call_readable(tab, 412, 400)
+}
+
 type Interruption = scroll | hide | pause | got_it
 
 test "each call comes on in sight, whatever moved the page before it" {

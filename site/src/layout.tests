@@ -77,6 +77,21 @@ test "a call can be read on half of a phone's screen" {
   expect is_call_readable(tab, 412, 400)
 }
 
+test "every row's call can be read, in a window of any shape" {
+  set_time_limit(4m)
+  (width, height) = (each(320, 480, 568, 640, 720), each(260, 400, 560))
+  tab = open_with(15, 9)
+  tab.set_frame_rate(4)
+  tab.resize(width, height)
+  tab.click("Start a trip")
+  for _ in 0..5 {
+    // By now, any heckle has begun.
+    wait(4s)
+    expect is_call_readable(tab, width, height)
+    wait(400ms)
+  }
+}
+
 type Interruption = scroll | hide | pause | got_it
 
 test "each call comes on in sight, whatever moved the page before it" {

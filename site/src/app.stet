@@ -31,6 +31,7 @@ task scroll_to_call {
   run while game.turn is not none
 
   Window.scroll("html", 0, 0)
+  Window.scroll_into_view("call")
 }
 
 view Page() {

@@ -1,6 +1,6 @@
 .ride {
   display: grid;
-  grid-template: auto minmax(0, 1fr) / minmax(0, 1fr) minmax(19rem, 26rem);
+  grid-template: auto minmax(0, 1fr) / minmax(0, 1fr) minmax(19rem, min(26rem, 50%));
   gap: 0.9rem;
   max-width: 76rem;
   height: min(100dvh, 56rem);
@@ -44,7 +44,8 @@ li[aria-current="step"]::before { background: currentColor; box-shadow: 0 0 0 4p
   h1 { font-size: 1rem }
 }
 
-@media (max-width: 44rem) and (orientation: portrait) {
+/* Where a panel beside the taxi would leave too little room for a call, it goes underneath. */
+@media (max-width: 35rem), (max-width: 44rem) and (height > 32rem) {
   .ride {
     grid-template: auto clamp(18rem, 100dvh - 22.5rem, 26rem) 1fr / minmax(0, 1fr);
     gap: 0.5rem;

@@ -8,7 +8,7 @@
   --taxi-left: calc(var(--street) + 2cqw);
   container-type: size;
   position: relative;
-  overflow: hidden;
+  overflow: clip;
   border-radius: 20px;
   background: #2a2d38;
 }
@@ -83,6 +83,8 @@
 
 @keyframes pop { from { scale: 0.7; opacity: 0 } }
 
+/* A call is still growing when it's scrolled into view, so it needs room to spare. */
+.call { scroll-margin: 1.5rem }
 .reaction { --paper: var(--tone) }
 .heckle { --paper: #f7a8cb; rotate: -2deg }
 

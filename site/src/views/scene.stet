@@ -51,7 +51,7 @@ view Shouts(row: Row) {
 }
 
 view CallBubble(call: Call) {
-  <div class="bubble call">
+  <div id="call" class="bubble call">
     <p class="caller">{call.row.label}</p>
     <p class="words">"{call.words()}!"</p>
     <p class="notes" aria-hidden="true">

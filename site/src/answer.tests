@@ -93,3 +93,11 @@ test "a digit finds the field when the focus is somewhere else" {
   for key in ["4", "2"] { tab.press(key) }
   expect tab.value("Change") == "42"
 }
+
+test "the point isn't lost when the focus is somewhere else" {
+  tab = at_the_question()
+  tab.type("Change", "26")
+  tab.click(css(".fare"))
+  for key in [".", "5", "0"] { tab.press(key) }
+  expect tab.value("Change") == "26.50"
+}

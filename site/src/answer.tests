@@ -101,3 +101,16 @@ test "the point isn't lost when the focus is somewhere else" {
   for key in [".", "5", "0"] { tab.press(key) }
   expect tab.value("Change") == "26.50"
 }
+
+test "every key that edits an amount does the same wherever the focus is" {
+  key = each("0", "7", ".", ",", "backspace")
+  tab = at_the_question()
+  if each(false, true) { tab.click("That’s everyone") }
+  tab.type(css("#amount"), "26")
+  tab.press(key)
+  in_the_field = tab.value(css("#amount"))
+  tab.type(css("#amount"), "26")
+  tab.click(css(".fare"))
+  tab.press(key)
+  expect in_the_field != "26" and tab.value(css("#amount")) == in_the_field
+}

@@ -51,7 +51,9 @@ pub fn press_key(event: KeyEvent) {
     "ArrowUp" if stage is :giving_change => answer.move_row(-1)
     "ArrowDown" if stage is :giving_change => answer.move_row(1)
     "d" | "D" if stage is :giving_change => answer.finish_change()
-    key if key.parse_digits(10) is not none and not event.in_text_field => answer.add_to_draft(key)
+    _ if event.in_text_field => return
+    "Backspace" => answer.erase_last()
+    key if key is "." | "," or key.parse_digits(10) is not none => answer.add_to_draft(key)
     else => return
   }
 

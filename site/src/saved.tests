@@ -114,4 +114,11 @@ test "stops that are played in two tabs at once both count" {
   expect steps(one) == (2, 4) and steps(other) == (2, 4)
 }
 
+test "a clean stop isn't blamed for a level that's lowered in another tab" {
+  tab = start_with(6, 4)
+  _ = play_stop(tab, rightly)
+  open_tab("/").click("Easier sums")
+  expect text_of(tab, ".move") == "▲ Up a step | ▲ Up a step"
+}
+
 test "saved levels that make no sense are set aside" { expect steps(start_with(99, -1)) == (0, 2) }

@@ -121,4 +121,15 @@ test "a clean stop isn't blamed for a level that's lowered in another tab" {
   expect text_of(tab, ".move") == "▲ Up a step | ▲ Up a step"
 }
 
+test "whatever another tab does to the levels, a review says what its own stop did" {
+  tab = start_with(6, 4)
+  _ = if each(false, true) { play_stop(tab, rightly) } else { play_stop(tab, _ => none) }
+  moves = text_of(tab, ".move")
+  other = open_tab("/")
+  button = each("Easier sums", "Harder sums", "Easier memory", "Harder memory", "Start a trip")
+  other.click(button)
+  if button == "Start a trip" { _ = play_stop(other, call => (call.row, call.change() + 50)) }
+  expect text_of(tab, ".move") == moves
+}
+
 test "saved levels that make no sense are set aside" { expect steps(start_with(99, -1)) == (0, 2) }

@@ -4,8 +4,8 @@ import ../rules/mistake { Skill }
 import ../rules/progress { Progress, move_for, steps_per_level, top_level }
 import ../saved
 
-// With `before`, each meter also says how it has moved since then. With `marking` as well, one that
-// hasn't moved says why.
+// With `before`, each meter also says how it has moved since then. With `marking` as well, it says
+// how that stop alone moved it, or why it didn't, since another tab may move the levels too.
 pub view Meters(before: Progress? = none, marking: Marking? = none) {
   <div class="meters">
     for skill in Skill.all key skill.name {
@@ -16,8 +16,9 @@ pub view Meters(before: Progress? = none, marking: Marking? = none) {
         </p>
         <Ladder skill={skill}/>
         if before is some(earlier) {
+          later = if marking is some(latest) { earlier.after(latest) } else { saved.progress }
           <p class="move">
-            {move_in_words(earlier, saved.progress, skill) else reason_for_staying(skill, marking)}
+            {move_in_words(earlier, later, skill) else reason_for_staying(skill, marking)}
           </p>
         }
       </div>

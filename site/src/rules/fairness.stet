@@ -91,6 +91,9 @@ pub proof fn sums_follow_the_arithmetic(
     later.sums == before.sums
   }
 
+  // Nor does a mix-up ever hide a row's bad sum, and so make the sums harder.
+  claim if any row: Row { got_bad_sum(calls, sent, row) } { later.sums <= before.sums }
+
   marking_matches_the_answers(calls, sent, total, was_repeated)
 }
 
@@ -219,6 +222,7 @@ proof fn marking_matches_the_answers(
   spec marking = mark(calls, sent, total, was_repeated: was_repeated)
   claim marking.has_mix_up() == has_mix_up(calls, sent)
   claim marking.counts_against(:memory) == has_memory_slip(calls, sent, total)
+  claim if any row: Row { got_bad_sum(calls, sent, row) } { marking.counts_against(:sums) }
   claim if not has_mix_up(calls, sent) {
     marking.counts_against(:sums) == has_bad_sum(calls, sent, total)
       and marking.has_good_sum() == any row: Row { sent.has(row) and got_its_due(calls, sent, row) }

@@ -7,6 +7,12 @@ A mental arithmetic drill for the *gaatjie*, the fare collector on a Cape Town m
     stet test           # runs the tests, some of them in Chromium
     stet release        # writes the site to site/dist
 
+## Questions for the owner
+
+- **Should a group that's taken for five or more be a miscount?** Four at R17 from a hundred, answered with R15, is a bad sum today and lowers the sums, since no row seats five. So is sending the whole note back. Allowing any number of people would excuse those, and also more real slips in the times tables.
+- **Should a misheard note that's just R10 away count against memory?** "Two from forty" taken as "two from fifty" gives the same answer as a dropped borrow. Today both are bad sums.
+- **Should "Wait for me" hold each call for a moment?** Today "Got it" dismisses a call as soon as it's up, so a second press about half a second after the first can dismiss one unread. It's still asked about, and "Say again?" brings it back.
+
 ## How to play
 
 A trip is four stops at one fare. At each stop:
@@ -48,13 +54,13 @@ The page only sees your answer, so a bad sum that happens to equal another row's
 - **Money handed forward equals fares plus change owed, to the cent,** for each call and for any list of calls (call.stet, books.stet).
   - A review's books are those of the calls that were heard, and its rows' debts add up to the change in them (marking.stet, stop.stet).
   - The cash-up's books count each of the trip's calls once, and are the sum of the reviews' books (trip.stet).
-- **The right change sent to the wrong row counts against memory and never makes the sums easier.** Memory falls a step unless it's at the bottom, and the sums don't fall, whatever else was answered at that stop (fairness.stet).
+- **The right change sent to the wrong row counts against memory and never makes the sums easier.** Memory falls a step unless it's at the bottom, and the sums don't fall, whatever else was answered at that stop (fairness.stet). What counts is the change that each row holds when you answer the driver, and not an amount that you've replaced or taken back.
   - Each stop is dealt from the levels that it's given. Its calls are chosen from all that the sums level allows at the trip's fare, and memory sets how many come before any latecomer. A trip's fare is one of its starting level's (dealer.stet, trip.stet).
 - **Every debt asked about was shown earlier in the trip.** A stop is marked only on calls that were heard. A call is only heard by first being the one on show, and nothing is asked while a call is on show (earshot.stet, stop.stet).
-  - Each call that's dealt is shown and then asked about exactly once, however often it's repeated. A latecomer is neither shown nor asked about if no change goes back, or if their own row holds some from the first amount on.
-  - No row pays twice at a stop (dealer.stet).
+  - Each call that's dealt is shown and then asked about exactly once, however often it's repeated. A latecomer stays quiet while no change has gone back, or their own row holds some. One who never calls isn't asked about.
+  - No row pays twice at a stop (dealer.stet), and nobody first calls from a row that already holds change (stop.stet).
 - Change is marked right exactly when it's what that row is owed, and the driver's total exactly when it's the fares. Every other verdict is true of what was sent, as is the row, note or number of people that it names (change.stet, driver.stet). A stop is "Right to the cent" exactly when every answer is right (fairness.stet, wording.stet).
-- Each level moves just as "How mistakes are told apart" says, in terms of the amounts that were owed and answered. So a bad sum does lower the sums, and each skill falls only for a mistake of its own kind. After a mix-up, the proof leaves open whether the sums stay or rise (fairness.stet).
+- Each level moves just as "How mistakes are told apart" says, in terms of the amounts that were owed and answered. So a bad sum does lower the sums, and each skill falls only for a mistake of its own kind. After a mix-up, the sums are proved to stay if a row got a bad sum, and otherwise only to stay or rise (fairness.stet).
 - Someone who only forgets rows, miscounts groups or loses count never gets easier sums, even if the driver's total is out because of it. That covers a total of up to four fares for each row that paid, and what their change leaves of all the money, or of the money from the rows that they sent it to. It doesn't cover a group that's taken for five or more (fairness.stet).
 - Recording a stop moves the levels by that stop's marking, and adds it to the latest 40 (logbook.stet).
 
@@ -68,10 +74,11 @@ The page only sees your answer, so a bad sum that happens to equal another row's
 
 **Only tested:**
 
-- That the page really draws the call on show, for its full time and not in a hidden tab. One test pauses, hides and replays at random, and compares the review with the calls that it saw.
+- That the page really draws the call on show, for its full time and not in a hidden tab. One test pauses, hides and replays at random, and compares the review with the calls that it saw. Others check that each call is in sight and readable, in windows from 320 by 260 up.
 - That a marked stop reaches the saved levels exactly once.
 - The routes themselves: that a higher level has no smaller fares, groups or notes. Also that a level's calls all come up, that nobody pays with a note that they could have kept, that no two rows are owed the same at a route's own fares, and that change which is R10 out is a bad sum.
 - Whether an unpaid row is called "Forgotten" or "Still waiting" at a stop with a mix-up, whether a total then "follows on", and the cash-up's tally and counts.
+- That the row and the amount that you enter are the ones that get marked.
 - Reading and writing amounts, and the rest of the wording, including the words of a call.
 - Everything on the screen. The page tests play as a person would, reading the calls off the page and doing their own sums. They cover the review, the cash-up, the charts, saving, two tabs at once, and phone layouts.
 

@@ -1,0 +1,92 @@
+// A player who presses things at any moment, while a witness times each call on the screen.
+import test_tabs { BrowserTab, css, wait }
+import ./player { Heard, call_on_screen, open_with }
+import ./rules/pace { Pace }
+
+with test_tabs
+
+type Move = enter | click | hide | say_again | send_change | change_pace(Pace)
+type Ticks = Int where 0 <= it <= 15
+type Steps = List<(Ticks, Move)> where it.size <= 8
+
+// Calls come and go on whole ticks, so the witness's times are exact.
+const tick = 100ms
+
+// `read` has only the calls that stayed on the screen for a second, without a break.
+data Witness { read: List<Heard> = [], latest: Heard? = none, shown_for: Duration = 0s }
+
+fn Witness.look(edit self, tab: BrowserTab) {
+  showing = call_on_screen(tab)
+  if showing != @latest { @shown_for = 0s }
+  @latest = showing
+}
+
+fn Witness.watch(edit self, tab: BrowserTab, ticks: Int) {
+  for _ in 0..ticks {
+    wait(tick)
+    @shown_for += tick
+    if @latest is some(call) and @shown_for >= 1s and not @read.has(call) { @read.push(call) }
+    @look(tab)
+  }
+}
+
+fn Witness.make(edit self, tab: BrowserTab, move: Move) {
+  is_listening = tab.is_visible(css(".listening"))
+  match move {
+    :enter => tab.press("enter")
+    :click => if is_listening { player.click_anyway(tab, css(".listening button")) }
+    :hide => {
+      tab.hide()
+      wait(10s)
+      tab.show()
+      @look(tab)
+      if is_listening { tab.click("Carry on") }
+    }
+    :say_again => if not is_listening { tab.click("Say again?") }
+    :send_change => if not is_listening { player.send(tab, "front seat", 100) }
+
+    // Another tab can do this in the middle of a call.
+    :change_pace(pace) => tab.store(:local, "back-row.preferences", "\{\"pace\":\"{pace.name}\"}")
+  }
+
+  @look(tab)
+}
+
+// Gets through the calls as fast as the page allows.
+fn Witness.hurry(edit self, tab: BrowserTab) {
+  while tab.is_visible(css(".listening")) {
+    if not tab.is_visible("Pause") { @make(tab, :enter) }
+    @watch(tab, 1)
+  }
+}
+
+fn expect_review_of_what_was_read(pace: Pace, steps: [(Ticks, Move)]) {
+  tab = open_with(0, 2)
+  tab.click(pace.label)
+  tab.click("Start a trip")
+  var witness = Witness {}
+
+  // The steps are taken during the first calls, and again once those are over.
+  for _ in 0..2 {
+    for (ticks, move) in steps {
+      witness.watch(tab, ticks)
+      witness.make(tab, move)
+    }
+
+    witness.hurry(tab)
+  }
+
+  tab.click("That’s everyone")
+  tab.click("I’ve lost count")
+  expect witness.read.size >= 2
+  expect tab.texts(css(".result small")).filter(words => words != "").sorted()
+    == witness.read.map(call => call.words).sorted()
+}
+
+test "whatever is pressed, at any pace, a debt is only asked about if its call had a second" (
+  pace: Pace,
+  steps: Steps,
+) {
+  set_time_limit(4m)
+  expect_review_of_what_was_read(pace, steps)
+}

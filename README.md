@@ -11,7 +11,6 @@ A mental arithmetic drill for the *gaatjie*, the fare collector on a Cape Town m
 
 - **Should a group that's taken for five or more be a miscount?** Four at R17 from a hundred, answered with R15, is a bad sum today and lowers the sums, since no row seats five. So is sending the whole note back. Allowing any number of people would excuse those, and also more real slips in the times tables.
 - **Should a misheard note that's just R10 away count against memory?** "Two from forty" taken as "two from fifty" gives the same answer as a dropped borrow. Today both are bad sums.
-- **Should "Wait for me" hold each call for a moment?** Today "Got it" dismisses a call as soon as it's up, so a second press about half a second after the first can dismiss one unread. It's still asked about, and "Say again?" brings it back.
 
 ## How to play
 
@@ -21,7 +20,9 @@ A trip is four stops at one fare. At each stop:
 2. **Send back the change.** Pick a row, type its change, and send it. Sometimes a latecomer cuts in, but never from a row that already holds change. Until you've answered the driver, you can replace an amount or take it back. With a keyboard, ↑ and ↓ pick the row, Enter sends, and D finishes.
 3. **Tell the driver** what he should hold from this stop, and read what went wrong.
 
-On the first screen you can set either level, choose the pace (one has no time limit), and have the calls said aloud. The browser keeps your levels and your last 40 stops. A reload ends the trip. The places are real, and the fares are made up.
+On the first screen you can set either level, choose the pace, and have the calls said aloud. The browser keeps your levels and your last 40 stops. A reload ends the trip. The places are real, and the fares are made up.
+
+At the pace "Wait for me", a call stays until you press "Got it". That does nothing until the call has been on the screen for one second, and until then it looks unavailable but keeps the keyboard's focus. An earlier press is dropped, costs nothing and doesn't start the second again. This goes for a latecomer's call and a repeated one too, and a call that's cut short by a hidden tab gets a fresh second.
 
 ## How mistakes are told apart
 
@@ -67,7 +68,7 @@ The page only sees your answer, so a bad sum that happens to equal another row's
 **Proved of the page,** on Stet's experimental model of its state (app.stet, game.stet):
 
 - Starting a trip and driving on both deal from the saved levels.
-- `game.finish_turn` counts no call as heard unless the page's state has it on show.
+- `game.finish_turn` counts no call as heard unless the page's state has it on show, and says that it has had its second. The clock that says so is only tested. Every timed pace is longer than that second (pace.stet).
 - No handler records any marking but that of the current stop, and nothing but recording a stop or changing a setting writes to the browser's storage.
 
 **Checked at run time:** saved levels that are out of range are set aside when they're read.
@@ -75,6 +76,7 @@ The page only sees your answer, so a bad sum that happens to equal another row's
 **Only tested:**
 
 - That the page really draws the call on show, for its full time and not in a hidden tab. One test pauses, hides and replays at random, and compares the review with the calls that it saw. Others check that each call is in sight and readable, in windows from 320 by 260 up.
+- That no debt is asked about unless its call was on the screen for a second, whatever is pressed and at any pace. One test presses at random moments and times each call. Others check when "Got it" is ready, and that it keeps the focus.
 - That a marked stop reaches the saved levels exactly once.
 - The routes themselves: that a higher level has no smaller fares, groups or notes. Also that a level's calls all come up, that nobody pays with a note that they could have kept, that no two rows are owed the same at a route's own fares, and that change which is R10 out is a bad sum.
 - Whether an unpaid row is called "Forgotten" or "Still waiting" at a stop with a mix-up, whether a total then "follows on", and the cash-up's tally and counts.

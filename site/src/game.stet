@@ -2,6 +2,7 @@
 import ./rules/call { Row }
 import ./rules/dealer { Turn }
 import ./rules/money { Amount }
+import ./rules/pace { reading_time }
 import ./rules/progress { Progress }
 import ./rules/routes { route_at }
 import ./rules/trip { Trip }
@@ -23,6 +24,7 @@ pub var is_paused = false
 pub var progress_before = Progress {}
 var cue = Cue.quiet
 var turns_finished = 0
+var has_had_reading_time = false
 
 pub live is_listening = @trip?.stop.stage == :listening
 pub live is_moving = @is_listening and not @is_paused
@@ -34,6 +36,7 @@ pub live turn: Turn? = if @is_moving and @cue != :quiet {
 }
 
 pub live heckle = if @cue == :interrupted { @turn?.heckle } else { none }
+pub live can_finish_turn = @turn is not none and @has_had_reading_time
 
 pub fn start_trip() {
   claim @trip is some(now)
@@ -49,11 +52,11 @@ pub fn leave_trip() { @trip = none }
 
 pub fn set_paused(is_paused: Bool) { @is_paused = is_paused and @is_listening }
 
-// A call only counts as heard if it's on the screen.
+// A call only counts as heard if it's on the screen, and has been there long enough to read.
 pub fn finish_turn() {
-  claim if old @turn is none { identical(@trip, old @trip) }
+  claim if old @turn is none or not old @has_had_reading_time { identical(@trip, old @trip) }
 
-  if @turn is none { return }
+  if not @can_finish_turn { return }
   if edit @trip is some(trip) { trip.stop.finish_turn() }
   @cue = :quiet
   @turns_finished += 1
@@ -112,6 +115,16 @@ task play_turn {
   @cue = :interrupted
   await sleep((saved.pace.call_time else return) - before_heckle)
   finish_turn()
+}
+
+// A call that's cut short leaves the screen, so its time starts afresh when it comes back.
+task time_reading {
+  restart on @turn
+
+  @has_had_reading_time = false
+  if @turn is none { return }
+  await sleep(reading_time)
+  @has_had_reading_time = true
 }
 
 task say_call {

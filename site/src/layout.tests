@@ -114,7 +114,11 @@ test "each call comes on in sight, whatever moved the page before it" {
 
     expect becomes_true(2s, () => tab.is_visible(css(".call")))
     expect is_in_window(tab, css(".call"), 320, 440)
-    if interruption == :got_it { tab.click("Got it") }
+    if interruption == :got_it {
+      wait(1s)
+      tab.click("Got it")
+    }
+
     expect becomes_true(5s, () => not tab.is_visible(css(".call")))
   }
 }

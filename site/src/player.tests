@@ -119,10 +119,3 @@ pub fn index_of(row: Str) -> Int { rows.find(row) else panic("{row} isn't a row"
 
 // A selector for the strip of road beside a row.
 pub fn lane_of(row: Str) -> Text { ".lane:nth-child({index_of(row) + 1})" }
-
-// Clicks as a person can, even on a button that looks unavailable.
-pub fn click_anyway(tab: BrowserTab, target: Str) {
-  tab.hover(target)
-  tab.pointer_down()
-  tab.pointer_up()
-}

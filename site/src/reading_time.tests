@@ -34,7 +34,7 @@ fn Witness.make(edit self, tab: BrowserTab, move: Move) {
   is_listening = tab.is_visible(css(".listening"))
   match move {
     :enter => tab.press("enter")
-    :click => if is_listening { player.click_anyway(tab, css(".listening button")) }
+    :click => if is_listening { tab.click(css(".listening button")) }
     :hide => {
       tab.hide()
       wait(10s)
@@ -89,4 +89,8 @@ test "whatever is pressed, at any pace, a debt is only asked about if its call h
 ) {
   set_time_limit(4m)
   expect_review_of_what_was_read(pace, steps)
+}
+
+test "someone who never stops pressing Enter still gets a second with every call" {
+  expect_review_of_what_was_read(:own, [(0, :send_change)])
 }

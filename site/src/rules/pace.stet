@@ -9,3 +9,11 @@ pub table Pace | label: Str    | call_time: Duration? {
 }
 
 pub Pace is Json
+
+// At any pace, a call can't be finished until it has been on the screen for this long.
+pub const reading_time = 1s
+
+// A timed call ends by itself, so by then it has to be one that can be finished.
+claim every pace: Pace {
+  if pace.call_time is some(time) { time > reading_time }
+}

@@ -56,7 +56,15 @@ view Listening() {
     if game.is_paused {
       <button class="large" autofocus on.click={game.set_paused(false)}>"Carry on"</button>
     } else if saved.pace == :own {
-      <button class="primary large" autofocus on.click={game.finish_turn()}>"Got it"</button>
+      // With `disabled`, the button would lose the keyboard's focus while it waits.
+      <button
+        class="primary large"
+        aria-disabled={not game.can_finish_turn}
+        autofocus
+        on.click={game.finish_turn()}
+      >
+        "Got it"
+      </button>
     } else {
       <button class="large" autofocus on.click={game.set_paused(true)}>"Pause"</button>
     }

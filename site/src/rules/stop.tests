@@ -1,6 +1,7 @@
 import ./call { Call }
 import ./progress { Progress }
-import ./samples { back_call, first_call }
+import ./samples { back_call, first_call, sent_in_rands }
+import ./wording { headline }
 
 const with_latecomer = Script([Turn { call: back_call }], latecomer: Turn { call: first_call })
 
@@ -52,6 +53,29 @@ test "a latecomer whose row holds change waits until it's taken back" {
   expect stop.stage == :giving_change
   stop.take_back(:first)
   expect stop.stage == :listening and stop.earshot.on_show()?.call == first_call
+}
+
+test "change can be sent, taken back and sent again without any call coming on" {
+  calls: List<Call> = [
+    Call { row: :front, people: 1, fare: 1200, tender: :twenty },
+    Call { row: :second, people: 2, fare: 1200, tender: :fifty },
+    back_call,
+  ]
+  var stop = Stop(Script(calls.map(call => Turn { call })))
+  for _ in calls { stop.finish_turn() }
+  for row, amount in sent_in_rands([(:front, 8), (:second, 26), (:back, 64)]) {
+    stop.send(row, amount)
+    expect stop.stage == :giving_change
+  }
+
+  stop.take_back(:second)
+  expect stop.stage == :giving_change and stop.earshot.on_show() is none
+  expect stop.sent == sent_in_rands([(:front, 8), (:back, 64)])
+  stop.send(:second, 2600)
+  stop.finish_change()
+  marking = stop.tell_driver(7200) else panic("not marked")
+  expect headline(marking) == "Right to the cent"
+  expect Progress { sums: 2, memory: 4 }.after(marking) == Progress { sums: 3, memory: 5 }
 }
 
 test "a call that's repeated is owed only once" {

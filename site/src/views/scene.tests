@@ -51,6 +51,26 @@ test "taking change back from the latecomer's row lets them call, and the keys w
   expect tab.is_focused("Change")
 }
 
+test "taking change back empties just that row, and nobody calls again" {
+  tab = start_with(2, 4)
+  calls = player.give_change(tab, (_, call) => player.rightly(call))
+  tab.click("Back to the change")
+  taken = calls[1]
+  tab.click("Take back {player.written(taken.change())} from the {taken.row}")
+  expect listen(tab).is_empty() and tab.is_visible("Who gets what?")
+  for call in calls {
+    expect text_of(tab, "{lane_of(call.row)} .sent")
+      == if call == taken { "" } else { player.written(call.change()) }
+  }
+
+  send(tab, taken.row, taken.change())
+  tab.click("That’s everyone")
+  player.tell_driver(tab, player.fares_in(calls))
+  expect tab.is_visible("Right to the cent")
+  expect tab.stored(:local, "back-row.logbook")?.contains(`"progress":{"sums":3,"memory":5}`)
+    == true
+}
+
 test "the complaint comes from the row that was short-changed" {
   tab = start()
   calls = play_stop(tab, call => (call.row, call.change() - 50))

@@ -60,6 +60,8 @@ The page only sees your answer, so a bad sum that happens to equal another row's
 - **Every debt asked about was shown earlier in the trip.** A stop is marked only on calls that were heard. A call is only heard by first being the one on show, and nothing is asked while a call is on show (earshot.stet, stop.stet).
   - Each call that's dealt is shown and then asked about exactly once, however often it's repeated. A latecomer stays quiet while no change has gone back, or their own row holds some. One who never calls isn't asked about.
   - No row pays twice at a stop (dealer.stet), and nobody first calls from a row that already holds change (stop.stet).
+- **Only "Say again?" brings back a finished call,** and a stop's marking records that it did (stop.stet).
+  - Sending change sets that row's amount, and taking it back empties that row. Neither does anything else, except to bring on a latecomer who hasn't called yet. Sending does that if no row held change and this isn't their row. Taking back does if this is their row and another still holds change.
 - Change is marked right exactly when it's what that row is owed, and the driver's total exactly when it's the fares. Every other verdict is true of what was sent, as is the row, note or number of people that it names (change.stet, driver.stet). A stop is "Right to the cent" exactly when every answer is right (fairness.stet, wording.stet).
 - Each level moves just as "How mistakes are told apart" says, in terms of the amounts that were owed and answered. So a bad sum does lower the sums, and each skill falls only for a mistake of its own kind. After a mix-up, the sums are proved to stay if a row got a bad sum, and otherwise only to stay or rise (fairness.stet).
 - Someone who only forgets rows, miscounts groups or loses count never gets easier sums, even if the driver's total is out because of it. That covers a total of up to four fares for each row that paid, and what their change leaves of all the money, or of the money from the rows that they sent it to. It doesn't cover a group that's taken for five or more (fairness.stet).

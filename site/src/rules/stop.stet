@@ -36,6 +36,11 @@ pub type Stop {
   claim if @latecomer is some(turn) {
     @latecomer == @script.latecomer and (@sent.size == 0 or @sent.has(turn.call.row))
   }
+  // No call is waiting to come on twice, and a latecomer who's still quiet has never called.
+  claim @earshot.queue().all_distinct(turn => turn.call)
+  claim if @latecomer is some(turn) {
+    not @earshot.heard.has(turn.call) and not @earshot.has_in_queue(turn.call)
+  }
   // Every debt that's asked about was shown earlier, and so was every fare in the driver's total.
   claim if @stage is :marked(marking) {
     (every marked in marking.marks {
@@ -53,6 +58,14 @@ pub type Stop {
   }
   claim every method {
     @script == old @script and (if old @stage is :marked(_) { identical(self, old self) })
+  }
+  // Only "Say again?" brings back a call that's finished, and the stop never forgets that it did.
+  claim every method except [repeat_calls] {
+    @was_repeated == old @was_repeated and every call in @earshot.heard {
+      if @earshot.has_in_queue(call) {
+        old @earshot.heard.has(call) and (old @earshot).has_in_queue(call)
+      }
+    }
   }
 
 pub fn Stop.new(script: Script) -> Stop {
@@ -89,6 +102,16 @@ pub fn Stop.send(edit self, row: Row, amount: Amount) {
   claim every other: Row { other == row or @sent.get(other) == (old @sent).get(other) }
   claim @earshot.heard == old @earshot.heard and @was_repeated == old @was_repeated
 
+  // Nothing else changes, except that the first change brings on a latecomer from another row.
+  claim if old @stage is :giving_change
+      and (old @sent).size == 0
+      and old @latecomer is some(turn)
+      and turn.call.row != row {
+    @has_just_brought_on(turn)
+  } else {
+    identical(self, Stop { ..old self, sent: @sent })
+  }
+
   @set_change(row, amount)
 }
 
@@ -97,7 +120,23 @@ pub fn Stop.take_back(edit self, row: Row) {
   claim every other: Row { other == row or @sent.get(other) == (old @sent).get(other) }
   claim @earshot.heard == old @earshot.heard and @was_repeated == old @was_repeated
 
+  // Nothing else changes, except that a latecomer who was waiting for this row comes on, if some
+  // other row still holds change.
+  claim if old @stage is :giving_change
+      and @sent.size > 0
+      and old @latecomer is some(turn)
+      and turn.call.row == row {
+    @has_just_brought_on(turn)
+  } else {
+    identical(self, Stop { ..old self, sent: @sent })
+  }
+
   @set_change(row, none)
+}
+
+// The latecomer is on show, with no call behind them, and is no longer waiting.
+pub spec fn Stop.has_just_brought_on(self, latecomer: Turn) -> Bool {
+  @stage is :listening and @earshot.queue() == [latecomer] and @latecomer is none
 }
 
 // The latecomer cuts in once some change has gone back, as long as none of it is at their own row.

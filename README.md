@@ -79,6 +79,7 @@ The page only sees your answer, so a bad sum that happens to equal another row's
 
 - That the page really draws the call on show, for its full time and not in a hidden tab. One test pauses, hides and replays at random, and compares the review with the calls that it saw. Others check that each call is in sight and readable, in windows from 320 by 260 up.
 - That no debt is asked about unless its call was on the screen for a second, whatever is pressed and at any pace. One test presses at random moments and times each call. Others check when "Got it" is ready, and that it keeps the focus.
+- That nothing else on the page acts as "Say again?", or draws a finished call again. The same random presses check that.
 - That a marked stop reaches the saved levels exactly once.
 - The routes themselves: that a higher level has no smaller fares, groups or notes. Also that a level's calls all come up, that nobody pays with a note that they could have kept, that no two rows are owed the same at a route's own fares, and that change which is R10 out is a bad sum.
 - Whether an unpaid row is called "Forgotten" or "Still waiting" at a stop with a mix-up, whether a total then "follows on", and the cash-up's tally and counts.

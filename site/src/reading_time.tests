@@ -5,20 +5,29 @@ import ./rules/pace { Pace }
 
 with test_tabs
 
-type Move = enter | click | hide | say_again | send_change | change_pace(Pace)
+type Move = enter | click | hide | say_again | send_change | take_back | change_pace(Pace)
 type Ticks = Int where 0 <= it <= 15
 type Steps = List<(Ticks, Move)> where it.size <= 8
 
 // Calls come and go on whole ticks, so the witness's times are exact.
 const tick = 100ms
 
-// `read` has only the calls that stayed on the screen for a second, without a break.
-data Witness { read: List<Heard> = [], latest: Heard? = none, shown_for: Duration = 0s }
+data Witness {
+  // The calls that stayed on the screen for a second, without a break.
+  read: List<Heard> = [],
+  // The calls that have ended since the last "Say again?", and so mustn't come on again.
+  finished: List<Heard> = [],
+  latest: Heard? = none,
+  shown_for: Duration = 0s,
+}
 
-fn Witness.look(edit self, tab: BrowserTab) {
+fn Witness.look(edit self, tab: BrowserTab, is_cut_short: Bool = false) {
   showing = call_on_screen(tab)
-  if showing != @latest { @shown_for = 0s }
+  if showing == @latest { return }
+  if @latest is some(call) and not is_cut_short { @finished.push(call) }
+  expect not @finished.any(call => call == showing)
   @latest = showing
+  @shown_for = 0s
 }
 
 fn Witness.watch(edit self, tab: BrowserTab, ticks: Int) {
@@ -39,17 +48,21 @@ fn Witness.make(edit self, tab: BrowserTab, move: Move) {
       tab.hide()
       wait(10s)
       tab.show()
-      @look(tab)
+      @look(tab, is_cut_short: true)
       if is_listening { tab.click("Carry on") }
     }
-    :say_again => if not is_listening { tab.click("Say again?") }
+    :say_again => if not is_listening {
+      tab.click("Say again?")
+      @finished.clear()
+    }
     :send_change => if not is_listening { player.send(tab, "front seat", 100) }
+    :take_back => if tab.is_visible(css(".sent")) { tab.click(css(".sent")) }
 
     // Another tab can do this in the middle of a call.
     :change_pace(pace) => tab.store(:local, "back-row.preferences", "\{\"pace\":\"{pace.name}\"}")
   }
 
-  @look(tab)
+  @look(tab, is_cut_short: move is :change_pace(_) or tab.is_visible("Carry on"))
 }
 
 // Gets through the calls as fast as the page allows.
@@ -83,7 +96,7 @@ fn expect_review_of_what_was_read(pace: Pace, steps: [(Ticks, Move)]) {
     == witness.read.map(call => call.words).sorted()
 }
 
-test "whatever is pressed, at any pace, a debt is only asked about if its call had a second" (
+test "whatever is pressed, at any pace, each call gets a second and only returns if asked for" (
   pace: Pace,
   steps: Steps,
 ) {

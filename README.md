@@ -7,11 +7,6 @@ A mental arithmetic drill for the *gaatjie*, the fare collector on a Cape Town m
     stet test           # runs the tests, some of them in Chromium
     stet release        # writes the site to site/dist
 
-## Questions for the owner
-
-- **Should a group that's taken for five or more be a miscount?** Four at R17 from a hundred, answered with R15, is a bad sum today and lowers the sums, since no row seats five. So is sending the whole note back. Allowing any number of people would excuse those, and also more real slips in the times tables.
-- **Should a misheard note that's just R10 away count against memory?** "Two from forty" taken as "two from fifty" gives the same answer as a dropped borrow. Today both are bad sums.
-
 ## How to play
 
 A trip is four stops at one fare. At each stop:
@@ -37,6 +32,11 @@ An answer gets the first of these that fits.
 | The right change for another number of people, from one to four | Miscounted group | Memory |
 | The right change from a single banknote or another row's money, more than R10 from what was paid | Wrong note | Memory |
 | Anything else | Bad sum | Sums |
+
+Unless the amount also fits an earlier line of that table, these are bad sums:
+
+- A group that's taken for five or more, since no row seats five. So is sending the whole note back.
+- A misheard note that's just R10 away, such as "two from forty" taken as "two from fifty". The answer can't tell it from a dropped borrow.
 
 A wrong total for the driver costs nothing more if it follows from the change that you sent: it's what that leaves of all the money, or of the money from the rows that you didn't forget. Otherwise it's a miscount if it's a whole number of fares, and a bad sum if it isn't. That number can be up to 15, or four for each row that paid if that's more. "I've lost count" counts against memory.
 

@@ -23,6 +23,20 @@ test "a dropped borrow is a bad sum, even where another note would explain it" {
   expect judge([call], sent_in_rands([(:back, 26)]), :back) == :bad_sum
 }
 
+test "with two from forty, only an answer that isn't just R10 out counts against memory" {
+  calls: List<Call> = [Call { row: :first, people: 2, fare: 1200, tender: :forty }]
+  expect judge(calls, sent_in_rands([(:first, 16)]), :first) == :right
+  expect judge(calls, sent_in_rands([(:first, 26)]), :first) == :bad_sum
+  expect judge(calls, sent_in_rands([(:first, 76)]), :first) == :wrong_note(:hundred)
+  expect judge(calls, sent_in_rands([(:first, 28)]), :first) == :miscounted(1)
+}
+
+test "change for five people is a bad sum, and so is the whole note" {
+  calls: List<Call> = [Call { row: :back, people: 4, fare: 1700, tender: :hundred }]
+  expect judge(calls, sent_in_rands([(:back, 32)]), :back) == :right
+  expect judge(calls, sent_in_rands([(:back, each(15, 100))]), :back) == :bad_sum
+}
+
 test "the right change for a different number of people is a miscount" {
   expect verdict(:back, [(:back, 76)]) == :miscounted(2)
   expect verdict(:back, [(:back, 52)]) == :miscounted(4)

@@ -15,7 +15,7 @@ A trip is four stops at one fare. At each stop:
 2. **Send back the change.** Pick a row, type its change, and send it. Sometimes a latecomer cuts in, but never from a row that already holds change. Until you've answered the driver, you can replace an amount or take it back. With a keyboard, ↑ and ↓ pick the row, Enter sends, and D finishes.
 3. **Tell the driver** what he should hold from this stop, and read what went wrong.
 
-On the first screen you can set either level, choose the pace, and have the calls said aloud. The browser keeps your levels and your last 40 stops. A reload ends the trip. The places are real, and the fares are made up.
+On the first screen you can set either level, choose the pace, have the calls said aloud, and run short of change. The browser keeps those settings and your last 40 stops. A reload ends the trip. The places are real, and the fares are made up.
 
 At the pace "Wait for me", a call stays until you press "Got it". That does nothing until the call has been on the screen for one second, and until then it looks unavailable but keeps the keyboard's focus. An earlier press is dropped, costs nothing and doesn't start the second again. This goes for a latecomer's call and a repeated one too, and a call that's cut short by a hidden tab gets a fresh second.
 
@@ -47,6 +47,25 @@ The page only sees your answer, so a bad sum that happens to equal another row's
 - The sums don't go down at a stop where any right change went to a wrong row, even if there was a bad sum too.
 - The sums don't go up unless some group's change was worked out right.
 - Memory doesn't go up if you pressed "Say again?".
+
+## Running short of change
+
+With "Run short of change" on, a big debt is carried through the next stop's calls. The switch starts off, and a trip keeps the setting that it began with.
+
+**Who waits.** At any stop but the last, if at least two rows call before any latecomer, the one of them that's owed most has to wait, provided that it's owed R50 or more. A tie goes to the row nearer the front. You answer and are marked as usual, and only the review says who must wait. That row shouts "You owe me R64!" in place of its thanks or complaint, and the amount is its right change, whatever you sent. "Next stop" does nothing until this has shown for a second. If a hidden tab cuts that second short, it starts again.
+
+**The next stop.** The old debt is one of the open debts, so one row fewer calls, though at least one always does. The waiting row doesn't call, even as a latecomer. New debts avoid its amount and those R10 away, as they avoid each other's. You pay it like any other change, and it never waits twice. Until the review, nothing shows it unless you press "Say again?", which begins with its "You owe me R64!", shown, held and spoken like any repeated call.
+
+**Marking it.**
+
+- The exact amount is "Right". "Forgotten", "Still waiting" and "Wrong row" are as in the table. Any other amount is "Misremembered", which counts against memory.
+- When other rows are marked, the old debt is that row's change, so it's a "Wrong row" anywhere else. The note that it came from belongs to the stop before, and isn't "another row's money" for a "Wrong note".
+- Recalling it isn't a worked sum, so by itself it never raises the sums, wherever it goes.
+- The driver's total is this stop's fares alone. For "Follows on", the old debt counts as money from its row. Failing that, a total that's over or under by exactly the old debt is "Misremembered".
+- That's the limit of what the page can tell. Any other total is judged as usual, so one that's out by the old debt and by something else too, or by an amount that you misremembered, can be called a bad sum.
+- The review lists the old debt in its row's place, with the stop that it came from. Its line about what came forward covers only this stop's calls.
+
+**The cash-up.** A debt that waited counts once in "Debts paid right", and as right only if it was right at both stops. "Misremembered" has its own advice, and is in the cash-up's tally and the history's whenever it has happened. Ending a trip early drops a waiting debt at no cost.
 
 ## The rules it keeps
 

@@ -92,6 +92,24 @@ test "every row's call can be read, in a window of any shape" {
   }
 }
 
+test "on a phone, nothing that the front seat shouts covers the fare" {
+  set_time_limit(3m)
+  (width, height) = each((360, 640), (360, 800), (320, 480), (412, 700), (667, 375))
+  tab = open_with(each(0, 15), 9)
+  tab.set_frame_rate(4)
+  tab.resize(width, height)
+  tab.click("Start a trip")
+  for _ in 0..5 {
+    wait(4s)
+    for shout in [css(".call"), css(".heckle")].filter(it => tab.is_visible(it)) {
+      expect not tab.bounding_box(shout).overlaps(tab.bounding_box(css(".fare")))
+    }
+
+    expect is_call_readable(tab, width, height)
+    wait(400ms)
+  }
+}
+
 type Interruption = scroll | hide | pause | got_it
 
 test "each call comes on in sight, whatever moved the page before it" {

@@ -81,6 +81,12 @@
   border-right: 12px solid var(--paper, var(--chalk));
 }
 
+/* The fare is just above the front seat's lane, so a bubble that's too tall for it grows downward.
+   A call stays on top of any heckle that it then reaches, and the tail still points at the seat. */
+.lane:first-child .bubble { margin-block: auto }
+.lane:first-child .call { z-index: 1 }
+.lane:first-child .bubble::before { top: calc(min(50%, var(--taxi-height) * 47 / 600) - 8px) }
+
 @keyframes pop { from { scale: 0.7; opacity: 0 } }
 
 /* A call is still growing when it's scrolled into view, so it needs room to spare. */

@@ -1,5 +1,6 @@
 // Judges the change that was sent to each row, and works out why it's wrong when it is.
 import ./call { Call, People, Row, Tender }
+import ./debt { Debt }
 import ./mistake { Mistake }
 import ./money { Amount }
 
@@ -15,6 +16,7 @@ pub type Verdict =
   | sent_elsewhere(receiver: Row)
   | forgotten
   | not_owed
+  | misremembered
 
 // Change that went astray is one mistake. It's counted at the row that got it, and not again at the
 // row that's still waiting.
@@ -25,6 +27,7 @@ pub table mistake_in(verdict: Verdict) -> Mistake? {
   :wrong_note(_)               => :wrong_note
   :wrong_row(_) or :not_owed   => :wrong_row
   :forgotten                   => :forgotten
+  :misremembered               => :misremembered
 }
 
 pub fn call_from(calls: [Call], row: Row) -> Call? {
@@ -34,11 +37,27 @@ pub fn call_from(calls: [Call], row: Row) -> Call? {
   calls.first_where(call => call.row == row)
 }
 
+// The old debt, if it's this row's.
+pub fn old_debt_of(old_debt: Debt?, row: Row) -> Debt? {
+  if old_debt?.row == row { old_debt } else { none }
+}
+
+// What a row should get, if anything.
+pub spec fn due_to(calls: [Call], old_debt: Debt?, row: Row) -> Int? {
+  if call_from(calls, row) is some(call) { return call.tender.cents - call.people * call.fare }
+  if old_debt is some(debt) and debt.row == row { Int(debt.cents) } else { none }
+}
+
+pub spec fn is_someones_change(calls: [Call], old_debt: Debt?, amount: Int) -> Bool {
+  old_debt?.cents == amount or any call in calls { call.change() == amount }
+}
+
 // What each verdict means, worked out afresh from the money. Several can be true of one answer.
-spec fn is_true_of(verdict: Verdict, calls: [Call], sent: Sent, row: Row) -> Bool {
+spec fn is_true_of(verdict: Verdict, calls: [Call], old_debt: Debt?, sent: Sent, row: Row) -> Bool {
   own = call_from(calls, row)
+  due = due_to(calls, old_debt, row)
   match (verdict, own, sent.get(row)) {
-    (:right, some(call), some(amount)) => amount == call.tender.cents - call.people * call.fare
+    (:right, _, some(amount)) => due == amount
     (:bad_sum, some(call), some(amount)) =>
       amount != call.change() and not is_from_another_note(calls, call, amount)
     (:miscounted(counted), some(call), some(amount)) => 1 <= counted <= 4
@@ -47,12 +66,17 @@ spec fn is_true_of(verdict: Verdict, calls: [Call], sent: Sent, row: Row) -> Boo
     (:wrong_note(assumed), some(call), some(amount)) => amount
         == assumed.cents - call.people * call.fare
       and is_from_another_note(calls, call, amount)
-    (:wrong_row(owner), _, some(amount)) => own?.change() != amount
-      and any other in calls { other.row == owner and other.change() == amount }
-    (:sent_elsewhere(receiver), some(call), none) =>
-      sent.get(receiver) == call.change() and call_from(calls, receiver)?.change() != call.change()
-    (:forgotten, some(_), none) => true
-    (:not_owed, none, some(amount)) => every other in calls { other.change() != amount }
+    (:wrong_row(owner), _, some(amount)) => due != amount
+      and (old_debt == Debt { row: owner, cents: amount }
+        or any other in calls { other.row == owner and other.change() == amount })
+    (:sent_elsewhere(receiver), _, none) => due is some(cents)
+      and sent.get(receiver) == cents
+      and due_to(calls, old_debt, receiver) != cents
+    (:forgotten, _, none) => due is not none
+    (:not_owed, none, some(amount)) =>
+      due is none and not is_someones_change(calls, old_debt, amount)
+    (:misremembered, none, some(amount)) =>
+      old_debt?.row == row and not is_someones_change(calls, old_debt, amount)
     else => false
   }
 }
@@ -65,19 +89,21 @@ pub spec fn is_from_another_note(calls: [Call], call: Call, amount: Int) -> Bool
     and (money > call.tender.cents + 1000 or money < call.tender.cents - 1000)
 }
 
-// Returns none for a row that was owed nothing and got nothing.
-pub fn judge(calls: [Call], sent: Sent, row: Row) -> Verdict? {
+// Returns none for a row that was owed nothing and got nothing. The old debt is one that has waited
+// since the stop before, and the dealer gives its row no call.
+pub fn judge(calls: [Call], sent: Sent, row: Row, old_debt: Debt? = none) -> Verdict? {
   spec own = call_from(calls, row)
-  claim (result is none) == (own is none and not sent.has(row))
-  claim (result == :right) == (own is some(call) and sent.get(row) == call.change())
-  claim if own is not none and not sent.has(row) { result is some(:forgotten | :sent_elsewhere(_)) }
+  spec due = due_to(calls, old_debt, row)
+  claim (result is none) == (due is none and not sent.has(row))
+  claim (result == :right) == (due is some(cents) and sent.get(row) == cents)
+  claim if due is not none and not sent.has(row) { result is some(:forgotten | :sent_elsewhere(_)) }
 
   // Nobody is told that they can't subtract when the amount is the right change for someone, or
   // would have been for this row with a different number of people.
   claim if result == :bad_sum {
     sent.get(row) is some(amount)
       and own is some(call)
-      and (every other in calls { amount != other.change() })
+      and not is_someones_change(calls, old_debt, amount)
       and (every people in 1..=4 { amount != call.tender.cents - people * call.fare })
   }
 
@@ -86,47 +112,60 @@ pub fn judge(calls: [Call], sent: Sent, row: Row) -> Verdict? {
   claim if own is some(call) and sent.get(row) is some(amount) {
     every people in 1..=4 {
       if amount == call.tender.cents - people * call.fare {
-        result == :miscounted(people) or calls.any(other => other.change() == amount)
+        result == :miscounted(people) or is_someones_change(calls, old_debt, amount)
       }
     }
   }
 
   // What each verdict tells the player is true of what was sent and owed.
-  claim if result is some(verdict) { is_true_of(verdict, calls, sent, row) }
+  claim if result is some(verdict) { is_true_of(verdict, calls, old_debt, sent, row) }
 
-  call = call_from(calls, row)
-  amount = sent.get(row) else return call.map(unpaid => judge_unpaid(calls, sent, unpaid))
-  if call?.change() == amount { return :right }
-  owner = waiting_for(calls, sent, amount) else calls.first_where(other => other.change() == amount)
+  debts = open_debts(calls, old_debt)
+  debt = debt_of(calls, old_debt, row)
+  amount = sent.get(row) else return debt.map(unpaid => judge_unpaid(calls, old_debt, sent, unpaid))
+  if debt?.cents == amount { return :right }
+  owner = waiting_for(debts, sent, amount) else debts.first_where(other => other.cents == amount)
   if owner is some(other) { return :wrong_row(other.row) }
+  if debt is none { return :not_owed }
 
-  owed = call else return :not_owed
-  misremembered(calls, owed, amount) else :bad_sum
+  call = call_from(calls, row) else return :misremembered
+  misheard(calls, call, amount) else :bad_sum
+}
+
+fn debt_of(calls: [Call], old_debt: Debt?, row: Row) -> Debt? {
+  if call_from(calls, row) is some(call) { Debt.of(call) } else { old_debt_of(old_debt, row) }
+}
+
+// The old debt is first, so that a stray amount which could be either isn't taken for a worked sum.
+fn open_debts(calls: [Call], old_debt: Debt?) -> List<Debt> {
+  new_debts = calls.map(call => Debt.of(call))
+  if old_debt is some(debt) { [debt] + new_debts } else { new_debts }
 }
 
 // Finds a group that's owed this amount and didn't get it.
-fn waiting_for(calls: [Call], sent: Sent, amount: Amount) -> Call? {
-  calls.first_where(call => call.change() == amount and sent.get(call.row) != amount)
+fn waiting_for(debts: [Debt], sent: Sent, amount: Amount) -> Debt? {
+  debts.first_where(debt => debt.cents == amount and sent.get(debt.row) != amount)
 }
 
 // A row that's still waiting is let off only because the row that got its change is marked wrong.
-pub proof fn astray_change_is_counted(calls: [Call], sent: Sent, row: Row) {
-  claim if judge(calls, sent, row) is some(:sent_elsewhere(receiver)) {
-    judge(calls, sent, receiver) is some(:wrong_row(_))
+pub proof fn astray_change_is_counted(calls: [Call], old_debt: Debt?, sent: Sent, row: Row) {
+  claim if judge(calls, sent, row, old_debt: old_debt) is some(:sent_elsewhere(receiver)) {
+    judge(calls, sent, receiver, old_debt: old_debt) is some(:wrong_row(_))
   }
 }
 
-fn judge_unpaid(calls: [Call], sent: Sent, call: Call) -> Verdict {
+fn judge_unpaid(calls: [Call], old_debt: Debt?, sent: Sent, debt: Debt) -> Verdict {
+  debts = open_debts(calls, old_debt)
   for row, amount in sent {
-    is_theirs = call_from(calls, row)?.change() == amount
-    if not is_theirs and waiting_for(calls, sent, amount) == call { return :sent_elsewhere(row) }
+    is_theirs = debt_of(calls, old_debt, row)?.cents == amount
+    if not is_theirs and waiting_for(debts, sent, amount) == debt { return :sent_elsewhere(row) }
   }
 
   :forgotten
 }
 
 // Looks for a slightly different call for which `amount` would have been right.
-fn misremembered(calls: [Call], call: Call, amount: Amount) -> Verdict? {
+fn misheard(calls: [Call], call: Call, amount: Amount) -> Verdict? {
   for people in 1..=4 {
     if amount == call.handed() - people * call.fare { return :miscounted(people) }
   }

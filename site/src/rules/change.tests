@@ -1,4 +1,4 @@
-import ./samples { back_call, sent_in_rands, two_calls }
+import ./samples { back_call, back_debt, next_calls, sent_in_rands, two_calls }
 
 fn verdict(row: Row, amounts: [(Row, Int)]) -> Verdict? {
   judge(two_calls, sent_in_rands(amounts), row)
@@ -84,4 +84,25 @@ test "of two rows that are owed the same, the one that gets nothing is forgotten
 
 test "any other money for a row that never paid isn't owed" {
   expect verdict(:front, [(:front, 7)]) == :not_owed
+}
+
+fn verdict_with_old_debt(row: Row, amounts: [(Row, Int)]) -> Verdict? {
+  judge(next_calls, sent_in_rands(amounts), row, old_debt: back_debt)
+}
+
+test "an old debt can be right, forgotten, or paid with another row's change" {
+  expect verdict_with_old_debt(:back, [(:back, 64)]) == :right
+  expect verdict_with_old_debt(:back, [(:first, 16)]) == :forgotten
+  expect verdict_with_old_debt(:back, [(:back, 14)]) == :wrong_row(:third)
+}
+
+test "any other amount for an old debt is misremembered, even one that its call would explain" {
+  expect verdict_with_old_debt(:back, [(:back, each(54, 76, 164, 63, 1))]) == :misremembered
+}
+
+test "an old debt that goes astray is a wrong row, whether or not that row called" {
+  receiver = each(Row.first, Row.second)
+  expect verdict_with_old_debt(receiver, [(receiver, 64)]) == :wrong_row(:back)
+  expect verdict_with_old_debt(:back, [(receiver, 64)]) == :sent_elsewhere(receiver)
+  expect verdict_with_old_debt(receiver, [(receiver, 64), (:back, 64)]) == :wrong_row(:back)
 }

@@ -1,28 +1,38 @@
 // Everything that's known about a stop once the player has answered.
 import ./books { Books }
 import ./call { Call, Row }
-import ./change { Sent, Verdict, call_from, judge }
+import ./change { Sent, Verdict, call_from, judge, old_debt_of }
+import ./debt { Debt }
 import ./driver { DriverVerdict, judge_total }
 import ./lists { same_items_once_each }
 import ./mistake { Mistake, Skill }
 import ./money { Amount }
 
-pub data Mark { key row: Row, call: Call?, sent: Amount?, verdict: Verdict }
+pub data Mark { key row: Row, call: Call?, old_debt: Debt? = none, sent: Amount?, verdict: Verdict }
 
 pub data Marking {
   // These run from the front of the taxi to the back.
   marks: List<Mark>,
   total: Amount?,
   total_verdict: DriverVerdict,
+  // These cover this stop's calls, and not the old debt.
   books: Books,
+  old_debt: Debt?,
   was_repeated: Bool,
 }
 
-pub fn mark(calls: [Call], sent: Sent, total: Amount?, was_repeated: Bool = false) -> Marking {
+pub fn mark(
+  calls: [Call],
+  sent: Sent,
+  total: Amount?,
+  was_repeated: Bool = false,
+  old_debt: Debt? = none,
+) -> Marking {
   // Each mark is what `judge` gave, beside that row's own call and the amount that it really got.
   claim every marked in result.marks {
-    judge(calls, sent, marked.row) == marked.verdict
+    judge(calls, sent, marked.row, old_debt: old_debt) == marked.verdict
       and marked.call == call_from(calls, marked.row)
+      and marked.old_debt == (if old_debt?.row == marked.row { old_debt } else { none })
       and marked.sent == sent.get(marked.row)
   }
 
@@ -38,17 +48,18 @@ pub fn mark(calls: [Call], sent: Sent, total: Amount?, was_repeated: Bool = fals
   }
 
   claim every row: Row {
-    if judge(calls, sent, row) is some(verdict) {
+    if judge(calls, sent, row, old_debt: old_debt) is some(verdict) {
       any marked in result.marks { marked.row == row and marked.verdict == verdict }
     }
   }
 
   claim result.total == total and result.total_verdict == judge_total(calls, sent, total)
   claim result.books == Books.of(calls) and result.was_repeated == was_repeated
+  claim result.old_debt == old_debt
 
-  marks = Row.all.filter_map(row => mark_row(calls, sent, row))
+  marks = Row.all.filter_map(row => mark_row(calls, old_debt, sent, row))
   total_verdict = judge_total(calls, sent, total)
-  Marking { marks, total, total_verdict, books: Books.of(calls), was_repeated }
+  Marking { marks, total, total_verdict, books: Books.of(calls), old_debt, was_repeated }
 }
 
 // If no row has paid twice, the review has every call once, and its debts add up to its books.
@@ -78,9 +89,15 @@ proof fn debts_are_distinct(marks: [Mark]) {
 // The debts that the review asks about.
 pub spec fn Marking.debts(self) -> [Call] { @marks.filter_map(marked => marked.call) }
 
-fn mark_row(calls: [Call], sent: Sent, row: Row) -> Mark? {
-  verdict = try judge(calls, sent, row)
-  Mark { row, call: call_from(calls, row), sent: sent.get(row), verdict }
+fn mark_row(calls: [Call], old_debt: Debt?, sent: Sent, row: Row) -> Mark? {
+  verdict = try judge(calls, sent, row, old_debt: old_debt)
+  Mark {
+    row,
+    call: call_from(calls, row),
+    old_debt: old_debt_of(old_debt, row),
+    sent: sent.get(row),
+    verdict,
+  }
 }
 
 pub fn Marking.mistakes(self) -> List<Mistake> {
@@ -104,7 +121,11 @@ pub fn Marking.counts_against(self, skill: Skill) -> Bool {
 // Whether some row got change that was right for another.
 pub fn Marking.has_mix_up(self) -> Bool { @marks.any(marked => marked.verdict is :wrong_row(_)) }
 
-// Whether some group's change was worked out right, wherever it went.
+// Whether some group's change was worked out right, wherever it went. An old debt is only recalled.
 pub fn Marking.has_good_sum(self) -> Bool {
-  @marks.any(marked => marked.verdict is :right | :wrong_row(_))
+  @marks.any(marked => match marked.verdict {
+    :right => marked.call is not none
+    :wrong_row(owner) => @old_debt?.row != owner
+    else => false
+  })
 }

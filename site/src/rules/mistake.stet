@@ -14,6 +14,7 @@ pub table Mistake | label: Str         | skill: Skill {
   wrong_note      | "Wrong note"       | :memory
   wrong_row       | "Wrong row"        | :memory
   forgotten       | "Forgotten"        | :memory
+  misremembered   | "Misremembered"    | :memory
 }
 
 pub Mistake is Json

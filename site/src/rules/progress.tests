@@ -1,7 +1,7 @@
 import ./call { Call, Row }
 import ./marking { mark }
 import ./money { Amount }
-import ./samples { sent_in_rands, two_calls }
+import ./samples { back_debt, next_calls, sent_in_rands, two_calls }
 
 const middling = Progress { sums: 6, memory: 4 }
 
@@ -58,4 +58,34 @@ test "counting one person too many in a full taxi doesn't make the sums easier" 
   marking = mark(calls, sent, 16 * 1700)
   expect marking.mistakes() == [:miscount]
   expect middling.after(marking) == Progress { sums: 7, memory: 3 }
+}
+
+// The right answers are R16, R14 and the back row's old R64.
+fn moves_with_old_debt(amounts: [(Row, Int)]) -> (Int, Int) {
+  later = middling.after(mark(next_calls, sent_in_rands(amounts), 6000, old_debt: back_debt))
+  (later.sums - middling.sums, later.memory - middling.memory)
+}
+
+test "an old debt that's misremembered or forgotten lowers only the memory" {
+  expect moves_with_old_debt([(:first, 16), (:third, 14), (:back, 64)]) == (1, 1)
+  expect moves_with_old_debt([(:first, 16), (:third, 14), (:back, each(54, 76))]) == (1, -1)
+  expect moves_with_old_debt([(:first, 16), (:third, 14)]) == (1, -1)
+}
+
+test "recalling an old debt doesn't raise the sums, wherever it goes" {
+  expect moves_with_old_debt([(each(Row.all), 64)]) == (0, -1)
+}
+
+test "nor does it if a new debt happens to be the same amount" {
+  calls: List<Call> = [Call { row: :first, people: 3, fare: 1200, tender: :hundred }]
+  sent = sent_in_rands([(each(Row.second, Row.back), 64)])
+  expect middling.after(mark(calls, sent, 3600, old_debt: back_debt)).sums == middling.sums
+}
+
+test "a new sum that goes to the waiting row is still a good sum" {
+  expect moves_with_old_debt([(:back, 16)]) == (1, -1)
+}
+
+test "an old debt at the wrong row holds the sums beside a bad sum" {
+  expect moves_with_old_debt([(:first, 26), (:second, 64), (:third, 14)]) == (0, -1)
 }

@@ -14,16 +14,22 @@ pub fn working(call: Call) -> Text {
   "{rands(call.handed())} − {fares} = {rands(call.change())}"
 }
 
+fn owed(mark: Mark) -> Int? {
+  if mark.call is some(call) { call.change() } else { mark.old_debt.map(debt => Int(debt.cents)) }
+}
+
 // The right answer needs no explanation, so that's empty.
 pub fn explain(mark: Mark) -> Text {
   amount = mark.sent else 0
   sent = "You sent {rands(amount)}"
   match mark.verdict {
     :right => ""
-    :bad_sum => "{sent}, which is {how_far_out(amount, mark.call?.change() else 0)}."
+    :bad_sum | :misremembered => "{sent}, which is {how_far_out(amount, owed(mark) else 0)}."
     :miscounted(counted) => "{sent}, which would be right for {count_people(counted)}."
     :wrong_note(assumed) => "{sent}, which would be right from {assumed.words}."
     :wrong_row(owner) => "{sent}, which is the {owner.label}’s change."
+    :sent_elsewhere(receiver) if mark.old_debt is not none =>
+      "You remembered the amount, but it went to the {receiver.label}."
     :sent_elsewhere(receiver) => "Your sum was right, but it went to the {receiver.label}."
     :forgotten => "You sent nothing back."
     :not_owed => "{sent}, but nobody here was owed anything."
@@ -64,12 +70,13 @@ table reminder_from(row: Row) -> Str {
 }
 
 pub fn reaction(mark: Mark) -> Text {
-  call = mark.call else return "What’s this for?"
+  due = owed(mark) else return "What’s this for?"
   match mark.verdict {
     :right => thanks_from(mark.row)
-    :bad_sum => "This is {how_far_out(mark.sent else 0, call.change())}!"
-    :miscounted(counted) => "I paid for {call.people}, not {counted}!"
-    :wrong_note(_) => "I gave you {call.tender.words}!"
+    :miscounted(counted) if mark.call is some(call) => "I paid for {call.people}, not {counted}!"
+    :wrong_note(_) if mark.call is some(call) => "I gave you {call.tender.words}!"
+    :bad_sum | :misremembered | :miscounted(_) | :wrong_note(_) =>
+      "This is {how_far_out(mark.sent else 0, due)}!"
     :wrong_row(_) | :not_owed => "This isn’t mine!"
     :sent_elsewhere(_) => "Hey, that’s my change!"
     :forgotten => reminder_from(mark.row)

@@ -1,6 +1,6 @@
 import ./marking { mark }
 import ./money { Amount }
-import ./samples { back_call, sent_in_rands, two_calls }
+import ./samples { back_call, back_debt, next_calls, sent_in_rands, two_calls }
 
 // The back row paid for three with R100, and is owed R64. The driver should hold R60.
 fn words_for(row: Row, amounts: [(Row, Int)]) -> (Text, Text) {
@@ -49,4 +49,18 @@ test "the headline says which kinds of mistake there were" {
   expect headline_for([(:back, 64)]) == "Good sums, but memory slipped"
   expect headline_for([]) == "Memory slipped"
   expect headline_for([(:back, 63)]) == "A slip of each kind"
+}
+
+fn words_for_old_debt(amounts: [(Row, Int)]) -> (Text, Text) {
+  marks = mark(next_calls, sent_in_rands(amounts), 6000, old_debt: back_debt).marks
+  marked = marks.first_where(it => it.row == :back) else panic("not marked")
+  (reaction(marked), explain(marked))
+}
+
+test "a mistake with an old debt is put in words, and none of them speaks of a sum" {
+  expect words_for_old_debt([(:back, 76)])
+    == ("This is R12 too much!", "You sent R76, which is R12 too much.")
+  expect words_for_old_debt([(:second, 64)])
+    == ("Hey, that’s my change!", "You remembered the amount, but it went to the second row.")
+  expect words_for_old_debt([]) == ("You forgot the back row!", "You sent nothing back.")
 }

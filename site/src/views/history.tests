@@ -21,3 +21,14 @@ test "the history draws each skill's own line, and rings its own mistakes" {
   expect tab.attribute(css(".chart.tone-memory circle"), "cx") == "24"
   expect text_of(tab, ".tally dd") == "0 | 0 | 0 | 0 | 1"
 }
+
+test "the tally has a line for misremembered debts once there has been one" {
+  tab = open_tab("/")
+  tab.store(
+    :local,
+    "back-row.logbook",
+    `{"entries":[{"played_at":{},"mistakes":["misremembered","forgotten","misremembered"]}]}`,
+  )
+  expect text_of(tab, ".tally dd") == "0 | 0 | 0 | 0 | 1 | 2"
+  expect tab.texts(css(".tally .tone-memory dt")).last() == "Misremembered"
+}

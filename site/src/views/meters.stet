@@ -62,7 +62,7 @@ fn reason_for_staying(skill: Skill, latest: Marking?) -> Text {
     :up => "Already at the top"
     :down => "Already at the start"
     :stay if skill == :memory => "Held: you asked again"
-    :stay if marking.has_mix_up() => "Held: rows were mixed up"
+    :stay if marking.counts_against(:sums) => "Held: rows were mixed up"
     :stay => "Held: no sum to go by"
   }
 }

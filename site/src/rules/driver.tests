@@ -1,5 +1,5 @@
 import ./call { Row }
-import ./samples { sent_in_rands, two_calls }
+import ./samples { back_debt, next_calls, sent_in_rands, two_calls }
 
 // R150 came forward, and five people paid R60 in fares.
 fn verdict(rands: Int, amounts: [(Row, Int)]) -> DriverVerdict {
@@ -36,4 +36,37 @@ test "any other total is a bad sum" { expect verdict(each(61, 50, 150), right_ch
 
 test "losing count isn't a bad sum" {
   expect mistake_in(judge_total(two_calls, Map(), none)) == :forgotten
+}
+
+// R90 came forward, of which R60 is fares. Its change is right, and the back row is owed R64 too.
+fn verdict_with_old_debt(rands: Int, repaid: [(Row, Int)]) -> DriverVerdict {
+  sent = sent_in_rands([(Row.first, 16), (Row.third, 14)] + repaid)
+  judge_total(next_calls, sent, Amount.of(rands * 100), old_debt: back_debt)
+}
+
+test "an old debt is no part of the total, and one that's out by just that is misremembered" {
+  expect verdict_with_old_debt(60, [(:back, 64)]) == :right
+  expect verdict_with_old_debt(124, [(:back, 64)]) == :misremembered
+  expect verdict_with_old_debt(96, [(:back, 64)]) == :miscounted(8)
+  expect verdict_with_old_debt(each(70, 123, 125), [(:back, 64)]) == :bad_sum
+}
+
+test "a total that's over or under by the old debt is misremembered, even if it's whole fares" {
+  calls: List<Call> = [Call { row: :back, people: 3, fare: 2500, tender: :hundred }]
+  sent = sent_in_rands([(:back, 25), (:first, 50)])
+  old_debt = Debt { row: :first, cents: 5000 }
+  expect judge_total(calls, sent, Amount(each(2500, 12_500)), old_debt: old_debt) == :misremembered
+}
+
+test "for a total that follows on, the old debt is money from its row" {
+  expect verdict_with_old_debt(70, [(:back, 54)]) == :follows_on
+  expect verdict_with_old_debt(124, []) == :follows_on
+  expect verdict_with_old_debt(124, [(:back, 54)]) == :misremembered
+  expect verdict_with_old_debt(each(6, 114), [(:back, 54)]) == :bad_sum
+}
+
+test "the old debt is among the remembered money unless its row was forgotten" {
+  repaid: List<(Row, Int)> = each([], [(:back, 64)], [(:second, 64)])
+  sent = sent_in_rands([(Row.first, 16)] + repaid)
+  expect judge_total(next_calls, sent, 2400, old_debt: back_debt) == :follows_on
 }

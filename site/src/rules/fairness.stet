@@ -266,5 +266,5 @@ proof fn total_matches_the_answer(calls: [Call], sent: Sent, total: Amount?) {
     verdict_matches_the_answer(calls, sent, call.row)
   }
 
-  prove driver.remembered(calls, sent) == calls.filter(call => sent.has(call.row))
+  prove driver.remembered(calls, none, sent) == calls.filter(call => sent.has(call.row))
 }

@@ -53,12 +53,12 @@ pub fn mark(
     }
   }
 
-  claim result.total == total and result.total_verdict == judge_total(calls, sent, total)
+  claim result.total == total and result.total_verdict == judge_total(calls, sent, total, old_debt: old_debt)
   claim result.books == Books.of(calls) and result.was_repeated == was_repeated
   claim result.old_debt == old_debt
 
   marks = Row.all.filter_map(row => mark_row(calls, old_debt, sent, row))
-  total_verdict = judge_total(calls, sent, total)
+  total_verdict = judge_total(calls, sent, total, old_debt: old_debt)
   Marking { marks, total, total_verdict, books: Books.of(calls), old_debt, was_repeated }
 }
 

@@ -43,6 +43,7 @@ pub fn explain_total(marking: Marking) -> Text {
     :right => ""
     :follows_on => "{said}, which follows from the change that you sent."
     :miscounted(counted) => "{said}, which would be right for {count_people(counted)}."
+    :misremembered => "{said}, which is {how_far_out(total, marking.books.fares)}. The old debt doesn’t change the fares."
     :lost_count => "You lost count."
     :bad_sum => "{said}, which is {how_far_out(total, marking.books.fares)}."
   }

@@ -64,3 +64,11 @@ test "a mistake with an old debt is put in words, and none of them speaks of a s
     == ("Hey, that’s my change!", "You remembered the amount, but it went to the second row.")
   expect words_for_old_debt([]) == ("You forgot the back row!", "You sent nothing back.")
 }
+
+test "a total that's out by the old debt is put in words" {
+  sent = sent_in_rands([(:first, 16), (:third, 14), (:back, 64)])
+  marking = mark(next_calls, sent, 12_400, old_debt: back_debt)
+  expect total_working(marking, 1200) == "5 × R12 = R60"
+  expect explain_total(marking)
+    == "You said R124, which is R64 too much. The old debt doesn’t change the fares."
+}

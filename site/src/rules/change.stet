@@ -1,6 +1,6 @@
 // Judges the change that was sent to each row, and works out why it's wrong when it is.
 import ./call { Call, People, Row, Tender }
-import ./debt { Debt }
+import ./debt { Debt, open_debts }
 import ./mistake { Mistake }
 import ./money { Amount }
 
@@ -134,12 +134,6 @@ pub fn judge(calls: [Call], sent: Sent, row: Row, old_debt: Debt? = none) -> Ver
 
 fn debt_of(calls: [Call], old_debt: Debt?, row: Row) -> Debt? {
   if call_from(calls, row) is some(call) { Debt.of(call) } else { old_debt_of(old_debt, row) }
-}
-
-// The old debt is first, so that a stray amount which could be either isn't taken for a worked sum.
-fn open_debts(calls: [Call], old_debt: Debt?) -> List<Debt> {
-  new_debts = calls.map(call => Debt.of(call))
-  if old_debt is some(debt) { [debt] + new_debts } else { new_debts }
 }
 
 // Finds a group that's owed this amount and didn't get it.

@@ -1,6 +1,7 @@
 // Makes up the calls for a stop.
 import random { Rng }
 import ./call { Call, Fare, Row }
+import ./debt { Debt, open_debts }
 import ./heckles { heckles }
 import ./progress { Progress }
 import ./routes { Route, route_at }
@@ -10,24 +11,36 @@ pub data Heckle { row: Row, words: Text }
 // One group's call, and perhaps someone who shouts across it.
 pub data Turn { call: Call, heckle: Heckle? = none }
 
-// The latecomer cuts in once the player has started on the change.
-pub type Script { pub readonly turns: List<Turn>, pub readonly latecomer: Turn? }
-  claim is_playable(@turns, @latecomer)
+// The latecomer cuts in once the player has started on the change. The old debt has waited since
+// the stop before.
+pub type Script {
+  pub readonly turns: List<Turn>,
+  pub readonly latecomer: Turn?,
+  pub readonly old_debt: Debt?,
+}
+  claim is_playable(@turns, @latecomer, @old_debt)
 
 // Somebody pays, and no row pays twice. A row is marked on one call, so a second debt there would
-// be in the books and not in the review.
-pub spec fn is_playable(turns: [Turn], latecomer: Turn?) -> Bool {
+// be in the books and not in the review. For the same reason, the waiting row doesn't pay at all.
+pub spec fn is_playable(turns: [Turn], latecomer: Turn?, old_debt: Debt?) -> Bool {
   not turns.is_empty()
     and turns.all_distinct(turn => turn.call.row)
     and (if latecomer is some(late) {
       every turn in turns { turn.call.row != late.call.row }
     })
+    and (if old_debt is some(debt) {
+      latecomer?.call.row != debt.row and every turn in turns { turn.call.row != debt.row }
+    })
 }
 
-pub fn Script.new(take turns: List<Turn>, take latecomer: Turn? = none) -> Script {
-  proved require is_playable(turns, latecomer)
+pub fn Script.new(
+  take turns: List<Turn>,
+  take latecomer: Turn? = none,
+  old_debt: Debt? = none,
+) -> Script {
+  proved require is_playable(turns, latecomer, old_debt)
 
-  Script { turns, latecomer }
+  Script { turns, latecomer, old_debt }
 }
 
 pub spec fn Script.has(self, call: Call) -> Bool {
@@ -40,17 +53,23 @@ pub spec fn is_on_route(call: Call, route: Route, fare: Fare) -> Bool {
 }
 
 pub spec fn Script.is_dealt_for(self, progress: Progress, fare: Fare) -> Bool {
-  @turns.size == progress.debts() and every call: Call {
+  callers = if @old_debt is none or progress.debts() == 1 {
+    progress.debts()
+  } else {
+    progress.debts() - 1
+  }
+
+  @turns.size == callers and every call: Call {
     if @has(call) { is_on_route(call, route_at(progress.sums_level()), fare) }
   }
 }
 
 // The memory level sets only how many calls there are, and the sums level only how hard they are.
-pub fn deal(edit rng: Rng, progress: Progress, fare: Fare) -> Script {
-  claim result.is_dealt_for(progress, fare)
+pub fn deal(edit rng: Rng, progress: Progress, fare: Fare, old_debt: Debt? = none) -> Script {
+  claim result.is_dealt_for(progress, fare) and result.old_debt == old_debt
 
   // Each call is chosen from all that the sums level allows, and not from some easier part of them.
-  claim before choose_call(_, possible, _) {
+  claim before choose_call(_, possible, _, _) {
     any row: Row {
       possible == possible_calls(route_at(progress.sums_level()), fare, row)
     }
@@ -58,7 +77,9 @@ pub fn deal(edit rng: Rng, progress: Progress, fare: Fare) -> Script {
 
   route = route_at(progress.sums_level())
   has_latecomer = rng.chance(0.35)
-  rows = rng.sample(Row.all, progress.debts() + if has_latecomer { 1 } else { 0 })
+  callers = if old_debt is none { progress.debts() } else { max(progress.debts() - 1, 1) }
+  free_rows = Row.all.filter(row => old_debt?.row != row)
+  rows = rng.sample(free_rows, callers + if has_latecomer { 1 } else { 0 })
   shouts = rng.sample(heckles, rows.size)
 
   // The smallest row has the fewest calls to choose from, so it chooses first.
@@ -66,7 +87,7 @@ pub fn deal(edit rng: Rng, progress: Progress, fare: Fare) -> Script {
   for row in rows.sorted_by(it => it.seats) {
     invariant every call in calls { is_on_route(call, route, fare) }
 
-    calls.push(choose_call(edit rng, possible_calls(route, fare, row), calls))
+    calls.push(choose_call(edit rng, possible_calls(route, fare, row), calls, old_debt))
   }
 
   var turns = List<Turn>()
@@ -83,8 +104,8 @@ pub fn deal(edit rng: Rng, progress: Progress, fare: Fare) -> Script {
     turns.push(Turn { call, heckle })
   }
 
-  latecomer = if turns.size > progress.debts() { turns.pop() } else { none }
-  Script(turns, latecomer: latecomer)
+  latecomer = if turns.size > callers { turns.pop() } else { none }
+  Script(turns, latecomer: latecomer, old_debt: old_debt)
 }
 
 fn possible_calls(route: Route, fare: Fare, row: Row) -> List<Call> {
@@ -124,12 +145,12 @@ fn needs_every_note(call: Call) -> Bool {
 // Two rows that are owed the same would hide a mix-up. With two that are owed R10 apart, a dropped
 // borrow looks like a mix-up, and with two that paid with the same money, a miscount can. So each
 // is avoided whenever it can be, in that order.
-fn choose_call(edit rng: Rng, possible: [Call], others: [Call]) -> Call {
+fn choose_call(edit rng: Rng, possible: [Call], others: [Call], old_debt: Debt?) -> Call {
   claim possible.has(result)
 
-  distinct = possible.filter(call => others.all(other => other.change() != call.change()))
-  apart =
-    distinct.filter(call => others.all(other => (other.change() - call.change()).abs() != 1000))
+  debts = open_debts(others, old_debt)
+  distinct = possible.filter(call => debts.all(debt => debt.cents != call.change()))
+  apart = distinct.filter(call => debts.all(debt => (debt.cents - call.change()).abs() != 1000))
   clearest = apart.filter(call => others.all(other => other.tender != call.tender))
   clear = rng.choice(clearest) else rng.choice(apart)
   choice = clear else rng.choice(distinct) else rng.choice(possible)

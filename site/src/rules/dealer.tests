@@ -114,3 +114,36 @@ test "of two debts, each is paid with different money" (seed: Int, progress: Pro
     expect turns[0].call.tender != turns[1].call.tender
   }
 }
+
+test "an old debt takes the place of one call, but never the only one, and its row stays quiet" (
+  seed: Int,
+  progress: Progress,
+  old_debt: Debt,
+) {
+  var rng = random.new(seed)
+  script = deal(edit rng, progress, 1200, old_debt: old_debt)
+  expect script.turns.size == [1, 1, 2, 3, 4][progress.debts() - 1]
+  expect script.old_debt == old_debt and all_calls(script).all(call => call.row != old_debt.row)
+}
+
+// The old debt is from a stop whose sums were at most a level away.
+test "at any stop of any trip, no two debts are the same or R10 apart, counting the old one" (
+  seed: Int,
+  progress: Progress,
+  row: Row,
+) {
+  var rng = random.new(seed)
+  level = progress.sums_level()
+  earlier = route_at((level - 1 + rng.below(3)).clamp(1, 8))
+  for departure in max(level - 2, 1)..=min(level + 2, 8) {
+    for fare in route_at(departure).fares {
+      large = possible_calls(earlier, fare, row).filter(call => call.change() >= 5000)
+      old_debt = Debt.of(rng.choice(large) else panic("Every route takes a large note."))
+      calls = all_calls(deal(edit rng, progress, fare, old_debt: old_debt))
+      amounts = calls.map(call => call.change()) + [Int(old_debt.cents)]
+      for at, amount in amounts {
+        expect amounts[..at].all(other => (other - amount).abs() is not 0 | 1000)
+      }
+    }
+  }
+}

@@ -6,3 +6,9 @@ import ./money { Amount }
 pub data Debt { row: Row, cents: Amount }
 
 pub fn Debt.of(call: Call) -> Debt { Debt { row: call.row, cents: call.change() } }
+
+// The old debt is first, so that a stray amount which could be either isn't taken for a worked sum.
+pub fn open_debts(calls: [Call], old_debt: Debt?) -> List<Debt> {
+  new_debts = calls.map(call => Debt.of(call))
+  if old_debt is some(debt) { [debt] + new_debts } else { new_debts }
+}

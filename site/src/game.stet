@@ -1,10 +1,10 @@
 // The trip that's under way, and the clock that plays its calls.
 import ./rules/call { Row }
-import ./rules/dealer { Turn }
 import ./rules/money { Amount }
 import ./rules/pace { reading_time }
 import ./rules/progress { Progress }
 import ./rules/routes { route_at }
+import ./rules/shout { Shout }
 import ./rules/trip { Trip }
 import ./saved
 import ./voice { Voice }
@@ -29,13 +29,13 @@ var has_had_reading_time = false
 pub live is_listening = @trip?.stop.stage == :listening
 pub live is_moving = @is_listening and not @is_paused
 
-pub live turn: Turn? = if @is_moving and @cue != :quiet {
+pub live turn: Shout? = if @is_moving and @cue != :quiet {
   @trip?.stop.earshot.on_show()
 } else {
   none
 }
 
-pub live heckle = if @cue == :interrupted { @turn?.heckle } else { none }
+pub live heckle = if @cue == :interrupted { @turn?.heckle() } else { none }
 pub live can_finish_turn = @turn is not none and @has_had_reading_time
 
 pub fn start_trip() {
@@ -131,7 +131,7 @@ task say_call {
   run while saved.is_spoken
   restart on @turn
 
-  if @turn is some(turn) { Voice.say(turn.call.words()) } else { Voice.hush() }
+  if @turn is some(turn) { Voice.say(turn.words()) } else { Voice.hush() }
 }
 
 // A call that plays in a hidden tab hasn't been shown to anyone.

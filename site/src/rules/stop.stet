@@ -27,6 +27,8 @@ pub type Stop {
       == (@earshot.heard.has(call) or @earshot.has_in_queue(call) or @latecomer?.call == call)
   }
   claim @earshot.heard.all_distinct(call => call.row)
+  // The old debt is only ever on show because the player asked.
+  claim if @earshot.reminder is some(debt) { @was_repeated and @script.old_debt == debt }
   // Nobody first calls from a row that already holds change. A row holds one amount, so paying them
   // would wipe out a mistake, and not paying them would be marked as a sum that was never done.
   claim every call: Call {
@@ -48,12 +50,18 @@ pub type Stop {
     }) and marking.books.fares == @earshot.heard.sum(call => call.people * call.fare)
   }
   claim if @stage is :marked(marking) {
-    marking == mark(@earshot.heard, @sent, marking.total, was_repeated: @was_repeated)
+    marking == mark(
+      @earshot.heard,
+      @sent,
+      marking.total,
+      was_repeated: @was_repeated,
+      old_debt: @script.old_debt,
+    )
   }
   // A call is only heard by being the one on show, and a stop that's been marked is never changed.
   claim every method {
     every call in @earshot.heard {
-      old @earshot.heard.has(call) or (old @earshot).on_show()?.call == call
+      old @earshot.heard.has(call) or (old @earshot).on_show()?.call() == call
     }
   }
   claim every method {
@@ -66,6 +74,9 @@ pub type Stop {
         old @earshot.heard.has(call) and (old @earshot).has_in_queue(call)
       }
     }
+  }
+  claim every method except [repeat_calls] {
+    @earshot.reminder is none or @earshot.reminder == old @earshot.reminder
   }
 
 pub fn Stop.new(script: Script) -> Stop {
@@ -83,7 +94,13 @@ pub fn Stop.new(script: Script) -> Stop {
 }
 
 pub fn Stop.finish_turn(edit self) {
-  claim if old @stage is :listening { @earshot.queue() == (old @earshot).queue()[1..] }
+  claim if old @earshot.reminder is not none {
+    @earshot.queue() == (old @earshot).queue()
+  } else if old @stage is :listening {
+    @earshot.queue() == (old @earshot).queue()[1..]
+  }
+
+  claim @earshot.reminder is none
   claim identical(@sent, old @sent) and @was_repeated == old @was_repeated
 
   if @stage is not :listening { return }
@@ -136,7 +153,10 @@ pub fn Stop.take_back(edit self, row: Row) {
 
 // The latecomer is on show, with no call behind them, and is no longer waiting.
 pub spec fn Stop.has_just_brought_on(self, latecomer: Turn) -> Bool {
-  @stage is :listening and @earshot.queue() == [latecomer] and @latecomer is none
+  @stage is :listening
+    and @earshot.reminder is none
+    and @earshot.queue() == [latecomer]
+    and @latecomer is none
 }
 
 // The latecomer cuts in once some change has gone back, as long as none of it is at their own row.
@@ -151,10 +171,13 @@ fn Stop.set_change(edit self, row: Row, change: Amount?) {
   @earshot.line_up([turn])
 }
 
-// Everyone who has paid so far says it again, and this time nobody shouts across them.
+// Any waiting row says what it's owed. Then everyone who has paid so far says it again, and this
+// time nobody shouts across them.
 pub fn Stop.repeat_calls(edit self) {
   claim if old @stage is :giving_change {
-    @was_repeated and @earshot.queue() == @earshot.heard.map(call => Turn { call })
+    @was_repeated
+      and @earshot.reminder == @script.old_debt
+      and @earshot.queue() == @earshot.heard.map(call => Turn { call })
   } else {
     identical(self, old self)
   }
@@ -164,6 +187,7 @@ pub fn Stop.repeat_calls(edit self) {
   if @stage is not :giving_change { return }
   @stage = :listening
   @was_repeated = true
+  if @script.old_debt is some(debt) { @earshot.remind(debt) }
   @earshot.line_up(@earshot.heard.map(call => Turn { call }))
 }
 
@@ -186,13 +210,20 @@ pub fn Stop.tell_driver(edit self, total: Amount?) -> Marking? {
   claim (result is none) == (old @stage is not :paying_driver)
   claim if result is some(marking) {
     @stage == :marked(marking)
-      and marking == mark(@earshot.heard, @sent, total, was_repeated: @was_repeated)
+      and marking == mark(
+        @earshot.heard,
+        @sent,
+        total,
+        was_repeated: @was_repeated,
+        old_debt: @script.old_debt,
+      )
   }
 
   claim identical(self, Stop { ..old self, stage: @stage })
 
   if @stage is not :paying_driver { return none }
-  marking = mark(@earshot.heard, @sent, total, was_repeated: @was_repeated)
+  marking =
+    mark(@earshot.heard, @sent, total, was_repeated: @was_repeated, old_debt: @script.old_debt)
   @stage = :marked(marking)
   marking
 }

@@ -1,6 +1,6 @@
 import ./call { Call }
 import ./progress { Progress }
-import ./samples { back_call, first_call, sent_in_rands }
+import ./samples { back_call, back_debt, first_call, next_calls, sent_in_rands }
 import ./wording { headline }
 
 const with_latecomer = Script([Turn { call: back_call }], latecomer: Turn { call: first_call })
@@ -20,7 +20,7 @@ fn rows_marked(edit stop: Stop) -> List<Row> {
 test "the latecomer cuts in after the first change, and is then owed too" {
   var stop = after_first_call()
   stop.send(:back, 6400)
-  expect stop.stage == :listening and stop.earshot.on_show()?.call == first_call
+  expect stop.stage == :listening and stop.earshot.on_show()?.call() == first_call
   stop.finish_turn()
   expect rows_marked(edit stop) == [:first, :back]
 }
@@ -35,7 +35,7 @@ test "right change that goes to the latecomer's row is still a wrong row" {
   stop.send(:first, 6400)
 
   // The player pays whoever calls, and then gives the driver a bad sum.
-  if stop.earshot.on_show() is some(turn) {
+  if stop.earshot.on_show() is some(:turn(turn)) {
     stop.finish_turn()
     stop.send(turn.call.row, Amount(turn.call.change()))
   }
@@ -52,7 +52,7 @@ test "a latecomer whose row holds change waits until it's taken back" {
   stop.send(:back, 6400)
   expect stop.stage == :giving_change
   stop.take_back(:first)
-  expect stop.stage == :listening and stop.earshot.on_show()?.call == first_call
+  expect stop.stage == :listening and stop.earshot.on_show()?.call() == first_call
 }
 
 test "change can be sent, taken back and sent again without any call coming on" {
@@ -81,7 +81,7 @@ test "change can be sent, taken back and sent again without any call coming on" 
 test "a call that's repeated is owed only once" {
   var stop = after_first_call()
   stop.repeat_calls()
-  expect stop.earshot.on_show()?.call == back_call
+  expect stop.earshot.on_show()?.call() == back_call
   stop.finish_turn()
   expect stop.earshot.heard == [back_call] and stop.was_repeated
 }
@@ -92,7 +92,7 @@ test "a replay after the latecomer has both calls, and each is still owed once" 
   stop.finish_turn()
   stop.repeat_calls()
   for call in [back_call, first_call] {
-    expect stop.earshot.on_show()?.call == call
+    expect stop.earshot.on_show()?.call() == call
     stop.finish_turn()
   }
 
@@ -100,6 +100,45 @@ test "a replay after the latecomer has both calls, and each is still owed once" 
   marking = stop.tell_driver(6000) else panic("not marked")
   expect (marking.books.handed, marking.books.fares, marking.books.owed) == (15_000, 6000, 9000)
   expect marking.mistakes() == [:forgotten]
+}
+
+test "a replay begins with the old debt, which is marked but stays out of the books" {
+  var stop = Stop(Script(next_calls.map(call => Turn { call }), old_debt: back_debt))
+  var shown = List<(Row, Text)>()
+  for is_replay in [false, true] {
+    if is_replay { stop.repeat_calls() }
+    while stop.earshot.on_show() is some(shout) {
+      shown.push((shout.row(), shout.words()))
+      stop.finish_turn()
+    }
+  }
+
+  expect shown == [
+    (:first, "Two from forty"), (:third, "Three from fifty"),
+    (:back, "You owe me R64"), (:first, "Two from forty"), (:third, "Three from fifty"),
+  ]
+  for row, amount in sent_in_rands([(:first, 16), (:third, 14), (:back, 64)]) {
+    stop.send(row, amount)
+  }
+
+  stop.finish_change()
+  marking = stop.tell_driver(6000) else panic("not marked")
+  expect marking.marks.map(marked => marked.verdict) == [:right, :right, :right]
+  expect (marking.books.handed, marking.books.fares, marking.books.owed) == (9000, 6000, 3000)
+  expect Progress { sums: 3, memory: 5 }.after(marking) == Progress { sums: 4, memory: 5 }
+}
+
+test "paying the old debt brings on the latecomer, like any other change" {
+  var stop = Stop(
+    Script(
+      [Turn { call: next_calls[0] }],
+      latecomer: Turn { call: next_calls[1] },
+      old_debt: back_debt,
+    )
+  )
+  stop.finish_turn()
+  stop.send(:back, 6400)
+  expect stop.earshot.on_show()?.call() == next_calls[1]
 }
 
 test "a stop is marked only once" {
@@ -116,7 +155,7 @@ test "whatever the player does, they're asked about just the calls that were on 
 ) {
   var stop = Stop(with_latecomer), shown = Set<Call>()
   for step in steps + [:finish_turn, :finish_turn, :finish, :tell] {
-    if stop.earshot.on_show() is some(turn) { shown.add(turn.call) }
+    if stop.earshot.on_show() is some(:turn(turn)) { shown.add(turn.call) }
     match step {
       :finish_turn => stop.finish_turn()
       :send(row, amount) => stop.send(row, amount)

@@ -2,10 +2,11 @@
 import icons { Icon }
 import ../answer
 import ../game
-import ../rules/call { Call, Row }
+import ../rules/call { Row }
 import ../rules/change { mistake_in }
 import ../rules/marking { Mark }
 import ../rules/money { Amount, rands }
+import ../rules/shout { Shout }
 import ../rules/trip { Trip }
 import ../rules/wording
 import ./keypad { focus_amount }
@@ -17,8 +18,8 @@ pub view Scene(trip: Trip) {
     <p class="fare">"Fare " <strong>{rands(trip.fare)}</strong> " each"</p>
     <div class="taxi">
       <Taxi
-        call={game.turn?.call}
-        lit_row={if game.is_listening { game.turn?.call.row } else { answer.row }}
+        call={game.turn?.call()}
+        lit_row={if game.is_listening { game.turn?.row() } else { answer.row }}
       />
     </div>
     <div class="lanes" aria-live={if game.is_listening { "assertive" } else { "off" }}>
@@ -44,21 +45,23 @@ pub view Scene(trip: Trip) {
 }
 
 view Shouts(row: Row) {
-  if game.turn is some(turn) and turn.call.row == row { <CallBubble call={turn.call}/> }
+  if game.turn is some(turn) and turn.row() == row { <CallBubble shout={turn}/> }
   if game.heckle is some(heckle) and heckle.row == row {
     <p class="bubble heckle">{heckle.words}</p>
   }
 }
 
-view CallBubble(call: Call) {
+view CallBubble(shout: Shout) {
   <div id="call" class="bubble call">
-    <p class="caller">{call.row.label}</p>
-    <p class="words">"{call.words()}!"</p>
-    <p class="notes" aria-hidden="true">
-      for index, note in call.tender.notes() key index {
-        <span class="note note-{note}">"R{note}"</span>
-      }
-    </p>
+    <p class="caller">{shout.row().label}</p>
+    <p class="words">"{shout.words()}!"</p>
+    if shout.call() is some(call) {
+      <p class="notes" aria-hidden="true">
+        for index, note in call.tender.notes() key index {
+          <span class="note note-{note}">"R{note}"</span>
+        }
+      </p>
+    }
   </div>
 }
 

@@ -3,6 +3,7 @@ import random { Rng }
 import ./books { Books }
 import ./call { Call, Fare }
 import ./dealer { deal }
+import ./debt { Debt, debt_to_wait }
 import ./lists { sums_agree }
 import ./marking { Marking }
 import ./mistake { Mistake }
@@ -14,6 +15,7 @@ pub type Trip {
   pub readonly route: Route,
   pub readonly fare: Fare,
   pub readonly started_at: Progress,
+  pub readonly runs_short: Bool,
   pub stop: Stop,
   pub readonly earlier: List<Stop>,
   rng: Rng,
@@ -23,37 +25,60 @@ pub type Trip {
   // The taxi never leaves a stop that hasn't been marked.
   claim every stop in @earlier { stop.stage is :marked(_) }
 
-pub fn Trip.new(seed: Int, progress: Progress) -> Trip {
+pub fn Trip.new(seed: Int, progress: Progress, runs_short: Bool = false) -> Trip {
   claim result.route == route_at(progress.sums_level()) and result.route.fares.has(result.fare)
   claim result.stop.script.is_dealt_for(progress, result.fare)
     and result.stop.earshot.heard.is_empty()
   claim result.started_at == progress and result.earlier.is_empty()
+  claim result.runs_short == runs_short and result.stop.script.old_debt is none
   claim before deal(_, dealt_for, _) { dealt_for == progress }
 
   var rng = random.new(seed)
   route = route_at(progress.sums_level())
   fare = rng.choice(route.fares) else panic("Every route has a fare.")
   stop = Stop(deal(edit rng, progress, fare))
-  Trip { route, fare, started_at: progress, stop, earlier: [], rng }
+  Trip { route, fare, started_at: progress, runs_short, stop, earlier: [], rng }
 }
 
 pub fn Trip.is_at_last_stop(self) -> Bool { @earlier.size == stops_per_trip - 1 }
+
+// The debt that this stop's review says must wait. There's none until the stop is marked.
+pub fn Trip.waiting(self) -> Debt? {
+  claim result
+    == if @runs_short and @stop.stage is :marked(_) and @earlier.size < 3 {
+      debt_to_wait(@stop.script.turns.map(turn => turn.call))
+    } else {
+      none
+    }
+
+  // It's the change of a call that was heard here, so it's never the old debt a second time.
+  claim if result is some(debt) {
+    @stop.script.old_debt?.row != debt.row
+      and any call in @stop.earshot.heard { call.row == debt.row and call.change() == debt.cents }
+  }
+
+  if not @runs_short or @stop.stage is not :marked(_) or @is_at_last_stop() { return none }
+  debt_to_wait(@stop.script.turns.map(turn => turn.call))
+}
 
 // The next stop is dealt from the levels as they now stand, but the fare stays the same.
 pub fn Trip.drive_on(edit self, progress: Progress) {
   claim if old @stop.stage is :marked(_) and old @earlier.size < stops_per_trip - 1 {
     identical(@earlier, old @earlier + [old @stop])
       and @stop.script.is_dealt_for(progress, @fare)
+      and @stop.script.old_debt == (old self).waiting()
       and @stop.earshot.heard.is_empty()
   } else {
     identical(self, old self)
   }
 
   claim @fare == old @fare and @route == old @route and @started_at == old @started_at
+  claim @runs_short == old @runs_short
   claim before deal(_, dealt_for, _) { dealt_for == progress }
 
   if @stop.stage is not :marked(_) or @is_at_last_stop() { return }
-  next = Stop(deal(edit @rng, progress, @fare))
+  waiting = @waiting()
+  next = Stop(deal(edit @rng, progress, @fare, old_debt: waiting))
   @earlier.push(replace(edit @stop, next))
 }
 
@@ -67,6 +92,21 @@ pub fn Trip.markings(self) -> List<Marking> {
 }
 
 pub fn Trip.mistakes(self) -> List<Mistake> { @markings().flat_map(marking => marking.mistakes()) }
+
+// Whether each call's debt was paid right. One that waited has to be right at the next stop too.
+pub fn Trip.debts_paid_right(self) -> List<Bool> {
+  markings = @markings()
+  var outcomes = List<Bool>()
+  for at, marking in markings {
+    for marked in marking.marks {
+      if marked.call is none { continue }
+      repaid = markings.get(at + 1)?.marks.first_where(later => later.old_debt?.row == marked.row)
+      outcomes.push(marked.verdict == :right and (repaid is none or repaid?.verdict == :right))
+    }
+  }
+
+  outcomes
+}
 
 pub fn Trip.books(self) -> Books {
   // Each call that was heard on the trip is counted exactly once.

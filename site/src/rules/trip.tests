@@ -1,3 +1,9 @@
+import ./call { Row }
+import ./dealer { Script, Turn }
+import ./money { Amount }
+import ./samples { back_call, back_debt, next_calls }
+import ./wording { headline }
+
 fn forget_everyone(edit trip: Trip) {
   while trip.stop.stage is :listening { trip.stop.finish_turn() }
   trip.stop.finish_change()
@@ -24,4 +30,118 @@ test "each stop follows the levels, at one fare, and there are only four" (seed:
   // Eleven rows were forgotten, and the driver's total four times.
   expect trip.mistakes() == List.filled(15, Mistake.forgotten)
   expect trip.books().handed == trip.markings().sum(marking => marking.books.handed)
+}
+
+const front_call = Call { row: :front, people: 1, fare: 1200, tender: :twenty }
+const second_call = Call { row: :second, people: 2, fare: 1200, tender: :fifty }
+const three_calls: List<Call> = [front_call, second_call, back_call]
+const three_debts = Progress { sums: 2, memory: 4 }
+
+// Puts these calls in place of those that were dealt.
+fn redeal(edit trip: Trip, calls: [Call], latecomer: Turn? = none) {
+  turns = calls.map(call => Turn { call })
+  trip.stop = Stop(Script(turns, latecomer: latecomer, old_debt: trip.stop.script.old_debt))
+}
+
+// Every answer is right, except that the row in `slip` gets that amount, or nothing.
+fn play(edit trip: Trip, slip: (Row, Amount?)? = none) -> Marking {
+  edit stop = trip.stop
+  while stop.stage is :listening {
+    stop.finish_turn()
+    for call in copy stop.earshot.heard { stop.send(call.row, call.change()) }
+  }
+
+  if copy stop.script.old_debt is some(debt) { stop.send(debt.row, debt.cents) }
+  if slip is some((row, sent)) {
+    if sent is some(amount) { stop.send(row, amount) } else { stop.take_back(row) }
+  }
+
+  stop.finish_change()
+  stop.tell_driver(Amount.of(stop.earshot.heard.sum(call => call.fares()))) else panic("not marked")
+}
+
+fn in_rands(books: Books) -> List<Int> {
+  [books.handed, books.fares, books.owed].map(cents => cents / 100)
+}
+
+test "the largest debt waits for one stop, and its money is counted only where it called" {
+  var trip = Trip(1, three_debts, runs_short: true)
+  redeal(edit trip, three_calls)
+  expect trip.waiting() is none
+  first = play(edit trip)
+  expect headline(first) == "Right to the cent" and in_rands(first.books) == [170, 72, 98]
+  expect three_debts.after(first) == Progress { sums: 3, memory: 5 }
+  expect trip.waiting() == back_debt
+
+  trip.drive_on(three_debts.after(first))
+  expect trip.stop.script.turns.size == 2 and trip.stop.script.old_debt == back_debt
+  redeal(edit trip, next_calls)
+  second = play(edit trip)
+  expect headline(second) == "Right to the cent" and in_rands(second.books) == [90, 60, 30]
+  expect three_debts.after(first).after(second) == Progress { sums: 4, memory: 6 }
+  expect trip.waiting() is none
+}
+
+test "a row waits for its right change whatever was sent, and only if the trip runs short" {
+  runs_short = each(false, true)
+  var trip = Trip(1, three_debts, runs_short: runs_short)
+  redeal(edit trip, three_calls)
+  expect play(edit trip, slip: (:back, 5400)).mistakes() == [:bad_sum]
+  expect trip.waiting() == if runs_short { some(back_debt) } else { none }
+}
+
+test "a latecomer doesn't wait, or count as a second row" {
+  var trip = Trip(1, three_debts, runs_short: true)
+  calls: List<Call> = each([front_call, second_call], [back_call])
+  late = Call { row: :third, people: 1, fare: 1200, tender: :hundred }
+  redeal(edit trip, calls, latecomer: Turn { call: late })
+  expect play(edit trip).marks.size == calls.size + 1 and trip.waiting() is none
+}
+
+test "at one open debt, a row still calls beside the old one" (seed: Int) {
+  var trip = Trip(seed, Progress {}, runs_short: true)
+  redeal(edit trip, [front_call, back_call])
+  progress = Progress {}.after(play(edit trip, slip: (:front, none)))
+  trip.drive_on(progress)
+  [turn] = trip.stop.script.turns else panic("not one call")
+  expect progress.debts() == 1 and turn.call.row != :back and trip.stop.script.old_debt == back_debt
+}
+
+test "a debt that waited counts once, and is right only if it was right both times" {
+  (first, second) = (Amount(each(6400, 5400)), Amount(each(6400, 5400)))
+  var trip = Trip(each(0..10), three_debts, runs_short: true)
+  redeal(edit trip, three_calls)
+  _ = play(edit trip, slip: (:back, first))
+  trip.drive_on(three_debts)
+  redeal(edit trip, next_calls)
+  _ = play(edit trip, slip: (:back, second))
+  var calls = 5
+  for _ in 0..2 {
+    trip.drive_on(three_debts)
+    _ = play(edit trip)
+    calls += trip.stop.earshot.heard.size
+  }
+
+  expect trip.debts_paid_right().size == calls
+  expect trip.debts_paid_right().count(is_right => not is_right)
+    == if first == 6400 and second == 6400 { 0 } else { 1 }
+  expect trip.books().handed == trip.markings().sum(marking => marking.books.handed)
+  expect trip.books().owed == trip.markings().sum(marking => marking.books.owed)
+}
+
+test "a debt that waits is asked about once more even if it's forgotten, and none outlasts the trip" (
+  seed: Int,
+  progress: Progress,
+) {
+  var trip = Trip(seed, progress, runs_short: true), shown: Debt? = none
+  for _ in 0..4 {
+    forget_everyone(edit trip)
+    asked = trip.markings()[trip.earlier.size].marks.filter_map(marked => marked.old_debt)
+    expect asked.size <= 1 and asked.first() == shown
+    expect shown is none or trip.waiting()?.row != shown?.row
+    shown = trip.waiting()
+    trip.drive_on(progress)
+  }
+
+  expect shown is none
 }

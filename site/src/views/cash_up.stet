@@ -11,7 +11,7 @@ import ./tally { Tally }
 
 pub view CashUp(trip: Trip) {
   live markings = trip.markings()
-  live debts = @markings.flat_map(marking => marking.marks).filter(mark => mark.call is not none)
+  live debts = trip.debts_paid_right()
   live totals_right = @markings.count(marking => marking.total_verdict == :right)
 
   <main class="cash-up">
@@ -24,7 +24,7 @@ pub view CashUp(trip: Trip) {
         <div><dt>"The driver’s takings"</dt><dd>{rands(trip.books().fares)}</dd></div>
         <div>
           <dt>"Debts paid right"</dt>
-          <dd>"{@debts.count(mark => mark.verdict == :right)} of {@debts.size}"</dd>
+          <dd>"{@debts.count(is_right => is_right)} of {@debts.size}"</dd>
         </div>
         <div><dt>"Totals right"</dt><dd>"{@totals_right} of {@markings.size}"</dd></div>
       </dl>

@@ -17,6 +17,7 @@ claim never uses Storage.set except [
   saved.choose_level,
   saved.choose_pace,
   saved.set_spoken,
+  saved.set_runs_short,
 ]
 
 // Each screen starts at its top.

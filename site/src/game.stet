@@ -42,8 +42,9 @@ pub fn start_trip() {
   claim @trip is some(now)
     and now.stop.script.is_dealt_for(old saved.progress, now.fare)
     and now.route == route_at((old saved.progress).sums_level())
+    and now.runs_short == old saved.runs_short
 
-  @trip = Trip(Random.below(1_000_000_000), saved.progress)
+  @trip = Trip(Random.below(1_000_000_000), saved.progress, runs_short: saved.runs_short)
   @has_arrived = false
   @is_paused = false
 }

@@ -6,7 +6,7 @@ import ./rules/marking { Marking }
 import ./rules/mistake { Skill }
 import ./rules/pace { Pace }
 
-data Preferences { pace: Pace = :weekday, is_spoken: Bool = false }
+data Preferences { pace: Pace = :weekday, is_spoken: Bool = false, runs_short: Bool = false }
 Preferences is Json
 
 live logbook = storage.slot("back-row.logbook", Logbook {})
@@ -16,6 +16,7 @@ pub live progress = @logbook.value.progress
 pub live entries = @logbook.value.entries
 pub live pace = @preferences.value.pace
 pub live is_spoken = @preferences.value.is_spoken
+pub live runs_short = @preferences.value.runs_short
 
 pub fn record(marking: Marking) { @logbook.change(it => it.record(marking)) }
 
@@ -26,3 +27,5 @@ pub fn choose_level(skill: Skill, level: Int) {
 pub fn choose_pace(pace: Pace) { @preferences.change(it => it.pace = pace) }
 
 pub fn set_spoken(is_spoken: Bool) { @preferences.change(it => it.is_spoken = is_spoken) }
+
+pub fn set_runs_short(runs_short: Bool) { @preferences.change(it => it.runs_short = runs_short) }

@@ -1,5 +1,6 @@
 import test_tabs { open_tab, wait }
 import ./player { listen, text_of }
+import ./running_short { leave_a_debt }
 
 type SilentVoice {}
 
@@ -22,4 +23,20 @@ test "each call is said once, and a pause cuts it off" with test_tabs, Voice = S
   hushes = Voice.hush.calls.size
   tab.click("Pause")
   expect Voice.hush.calls.size == hushes + 1
+}
+
+test "an old debt is said only when asked for, and then first"
+    with test_tabs, Voice = SilentVoice {} {
+  tab = player.open_with(6, 4)
+  for control in ["Say the calls aloud", "Run short of change", "Start a trip"] {
+    tab.click(control)
+  }
+
+  owed = leave_a_debt(tab)
+  said_before = Voice.say.calls.size
+  calls = listen(tab).map(call => call.words)
+  tab.click("Say again?")
+  wait(1m)
+  expect Voice.say.calls[said_before..].map(call => "{call.args.words}")
+    == calls + ["You owe me {player.written(owed.change())}"] + calls
 }

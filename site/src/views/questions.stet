@@ -25,7 +25,14 @@ pub view ChangeQuestion() {
 pub view DriverQuestion() {
   <div class="question">
     <h2>"What should the driver hold?"</h2>
-    <Hint>"Count only this stop’s money, after all the change has gone back."</Hint>
+    <Hint>
+      // The usual words would tell the player to take an old debt off the total.
+      if game.trip?.runs_short == true {
+        "Count only this stop’s fares. An old debt doesn’t change them."
+      } else {
+        "Count only this stop’s money, after all the change has gone back."
+      }
+    </Hint>
     <Keypad label="The driver’s total" verb="Tell him" on.enter={answer.tell_driver()}/>
     <footer>
       <button class="ghost" on.click={answer.lose_count()}>"I’ve lost count"</button>

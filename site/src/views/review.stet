@@ -4,6 +4,7 @@ import ../rules/change
 import ../rules/driver
 import ../rules/marking { Mark, Marking }
 import ../rules/mistake { Mistake }
+import ../rules/money { rands }
 import ../rules/trip { Trip }
 import ../rules/wording
 import ./books { BooksBar }
@@ -11,8 +12,15 @@ import ./books { BooksBar }
 pub view Review(trip: Trip, marking: Marking) {
   <div class="review">
     <h2 role="status">{wording.headline(marking)}</h2>
+    if trip.waiting() is some(debt) {
+      <p id="must-wait" role="status">
+        "You’ve run short. "
+        <strong>"The {debt.row.label} must wait for {rands(debt.cents)}"</strong>
+        " until the next stop."
+      </p>
+    }
     <ul>
-      for mark in marking.marks key mark.row.name { <RowResult mark={mark}/> }
+      for mark in marking.marks key mark.row.name { <RowResult trip={trip} mark={mark}/> }
       <Result
         who="driver"
         call=""
@@ -26,11 +34,17 @@ pub view Review(trip: Trip, marking: Marking) {
   </div>
 }
 
-view RowResult(mark: Mark) {
+view RowResult(trip: Trip, mark: Mark) {
+  (call, working) = match (mark.call, mark.old_debt) {
+    (some(paid), _) => (paid.words(), wording.working(paid))
+    (_, some(debt)) => ("Owed from {trip.route.stops[trip.earlier.size - 1]}", rands(debt.cents))
+    else => ("", "")
+  }
+
   <Result
     who={mark.row.label}
-    call={mark.call?.words() else ""}
-    working={mark.call.map(call => wording.working(call)) else ""}
+    call={call}
+    working={working}
     explanation={wording.explain(mark)}
     mistake={change.mistake_in(mark.verdict)}
     otherwise={if mark.verdict == :right { "Right" } else { "Still waiting" }}

@@ -92,6 +92,7 @@
 /* A call is still growing when it's scrolled into view, so it needs room to spare. */
 .call { scroll-margin: 1.5rem }
 .reaction { --paper: var(--tone) }
+.demand { --paper: var(--yellow); font-weight: 800 }
 .heckle { --paper: #f7a8cb; rotate: -2deg }
 
 .caller { color: #5a5d6b; font-size: 0.75em; letter-spacing: 0.08em; text-transform: uppercase }

@@ -33,6 +33,9 @@ pub view Scene(trip: Trip) {
                 <span class="caller">"Driver"</span><br/>"Gaatjie! How much is mine?"
               </p>
             }
+            :marked(_) if trip.waiting() is some(debt) and debt.row == row => {
+              <p class="bubble demand">"{debt.words()}!"</p>
+            }
             :marked(marking) => if marking.marks.first_where(mark => mark.row == row)
                 is some(mark) {
               <Reaction mark={mark}/>

@@ -1,4 +1,4 @@
-// Lets the player start either skill at a level of their own, and choose how fast the calls come.
+// Lets the player start either skill at a level of their own, and choose how a trip is played.
 import icons { Icon }
 import ../rules/mistake { Skill }
 import ../rules/pace { Pace }
@@ -74,6 +74,15 @@ view PacePicker() {
         on.change={saved.set_spoken(checked)}
       />
       "Say the calls aloud"
+    </label>
+    <label>
+      <input
+        type="checkbox"
+        role="switch"
+        checked={saved.runs_short}
+        on.change={saved.set_runs_short(checked)}
+      />
+      "Run short of change"
     </label>
   </section>
 }

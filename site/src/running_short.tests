@@ -1,0 +1,211 @@
+// Trips with "Run short of change" on. The player works out who must wait from the calls they saw.
+import test_tabs { BrowserTab, css, open_tab, wait }
+import ./player {
+  Heard, call_on_screen, fares_in, give_change, lane_of, listen, open_with, rightly, send,
+  tell_driver, text_of, written,
+}
+
+with test_tabs
+
+const switch = "Run short of change"
+
+// Three rows call, at a level with large notes.
+fn start_short() -> BrowserTab {
+  tab = open_with(6, 4)
+  tab.click(switch)
+  tab.click("Start a trip")
+  tab
+}
+
+fn who_waits(calls: [Heard]) -> Heard? {
+  if calls.size < 2 { return none }
+  calls
+    .filter(call => call.change() >= 5000)
+    .sorted_by(call => (-call.change(), player.index_of(call.row)))
+    .first()
+}
+
+// Answers this stop's calls rightly, and sends `repaid` too. Returns the calls and who must wait.
+fn answer(tab: BrowserTab, repaid: (Text, Int)?) -> (List<Heard>, Heard?) {
+  var calls = listen(tab)
+  waiting = who_waits(calls)
+  send(tab, calls[0].row, calls[0].change())
+  calls.extend(listen(tab))
+  for call in calls[1..] { send(tab, call.row, call.change()) }
+  if repaid is some((row, cents)) { send(tab, row, cents) }
+  tab.click("That’s everyone")
+  tell_driver(tab, fares_in(calls))
+  (calls, waiting)
+}
+
+// Plays the first stop, drives on, and returns the call whose change is still owed.
+pub fn leave_a_debt(tab: BrowserTab) -> Heard {
+  owed = answer(tab, none).1 else panic("The first stop that this test is dealt leaves a debt.")
+  tab.click("Next stop")
+  owed
+}
+
+fn result_for(tab: BrowserTab, row: Str) -> Text {
+  tab.texts(css(".result"))
+    .filter_map(text => if text.lower_ascii().starts_with(row) {
+      some(Text(text[row.size + 1..]))
+    } else {
+      none
+    })
+    .join("")
+}
+
+test "the switch starts off, even with old preferences, and is remembered beside them" {
+  tab = open_tab("/")
+  expect not tab.is_checked(switch)
+  tab.store(:local, "back-row.preferences", `{"pace":"rush","is_spoken":false}`)
+  tab.reload()
+  expect not tab.is_checked(switch)
+  tab.click(switch)
+  tab.reload()
+  expect tab.is_checked(switch) and tab.is_visible("2 seconds a call")
+}
+
+test "a trip keeps the setting that it began with" {
+  is_on = each(false, true)
+  tab = if is_on { start_short() } else { player.start_with(6, 4) }
+  open_tab("/").click(switch)
+  expect answer(tab, none).1 is not none
+  expect tab.is_visible(css("#must-wait")) == is_on and tab.is_visible(css(".demand")) == is_on
+  tab.click("Next stop")
+  expect listen(tab).size == if is_on { 2 } else { 3 }
+}
+
+test "each review says who must wait, and the cash-up counts every call once" {
+  tab = start_short()
+  var all = List<Heard>(), owed: Heard? = none, waits = 0
+  for button in ["Next stop", "Next stop", "Next stop", "Cash up"] {
+    (calls, waiting) = answer(tab, if owed is some(call) { rightly(call) } else { none })
+    all.extend(calls)
+    owed = if button == "Cash up" { none } else { waiting }
+    expect tab.is_visible("Right to the cent") and tab.texts(css(".books b")) == books_of(calls)
+    if owed is some(call) {
+      waits += 1
+      expect text_of(tab, "#must-wait")
+        == "You’ve run short. The {call.row} must wait for {written(call.change())} until the next stop."
+      expect text_of(tab, lane_of(call.row)) == "You owe me {written(call.change())}!"
+    } else {
+      expect tab.count(css("#must-wait, .demand")) == 0
+    }
+
+    tab.click(button)
+  }
+
+  expect waits >= 2 and tab.texts(css(".books b")) == books_of(all)
+  expect tab.texts(css(".figures dd"))[1] == "{all.size} of {all.size}"
+  expect not tab.is_visible("Misremembered")
+}
+
+fn books_of(calls: [Heard]) -> List<Text> {
+  [calls.sum(call => call.handed), fares_in(calls), calls.sum(call => call.change())].map(written)
+}
+
+test "a row waits for its right change, whatever it was sent" {
+  tab = start_short()
+  owed = who_waits(listen(tab)) else panic("nobody waits")
+  send(tab, owed.row, owed.change() - 1000)
+  _ = give_change(tab, (_, _) => none)
+  tab.click("I’ve lost count")
+  expect result_for(tab, owed.row).contains("Bad sum")
+  expect text_of(tab, lane_of(owed.row)) == "You owe me {written(owed.change())}!"
+}
+
+test "nothing shows the old debt until the review, which lists it in its row's place" {
+  tab = start_short()
+  owed = leave_a_debt(tab)
+  var calls = List<Heard>()
+  always(
+    () => not tab.screen().contains(written(owed.change()))
+      and not tab.screen().contains("You owe me")
+      and call_on_screen(tab)?.row != owed.row,
+    () => calls = give_change(tab, (_, call) => rightly(call)),
+  )
+  expect text_of(tab, "#hint") == "Count only this stop’s fares. An old debt doesn’t change them."
+  tell_driver(tab, fares_in(calls))
+  expect result_for(tab, owed.row)
+    == "Owed from Clifton Forgotten {written(owed.change())} You sent nothing back."
+  expect tab.texts(css(".result .who")).map(who => who.lower_ascii())
+    == (calls + [owed]).map(call => call.row).sorted_by(row => player.index_of(row)) + ["driver"]
+}
+
+test "a misremembered debt costs memory, and is in the cash-up and the history" {
+  tab = start_short()
+  first = leave_a_debt(tab)
+  var owed = answer(tab, (first.row, first.change() - 1000)).1
+  expect result_for(tab, first.row).contains("Misremembered")
+  expect text_of(tab, ".move") == "▲ Up a level | ▼ Down a step"
+  for _ in 0..2 {
+    tab.click("Next stop")
+    owed = answer(tab, if owed is some(call) { rightly(call) } else { none }).1
+  }
+
+  tab.click("Cash up")
+  [some(right), _, some(debts)] = tab.texts(css(".figures dd"))[1]
+      .words()
+      .list()
+      .map(word => word.to_int())
+    else panic("no count")
+  expect right == debts - 1
+  expect text_of(tab, ".advice").starts_with("When a row has to wait")
+  expect tab.texts(css(".tally > div")).last() == "Misremembered 1"
+  for control in ["Back to the rank", switch] { tab.click(control) }
+  expect tab.texts(css(".tally > div")).last() == "Misremembered 1"
+}
+
+test "an old debt by itself holds the sums, wherever it goes, and the page says why" {
+  tab = start_short()
+  owed = leave_a_debt(tab)
+  calls = listen(tab)
+  send(tab, if each(false, true) { owed.row } else { calls[0].row }, owed.change())
+  _ = give_change(tab, (_, _) => none)
+  tab.click("I’ve lost count")
+  expect text_of(tab, ".move") == "Held: no sum to go by | ▼ Down a step"
+}
+
+test "ending a trip drops a waiting debt at no cost" {
+  tab = start_short()
+  expect answer(tab, none).1 is not none
+  logbook = tab.stored(:local, "back-row.logbook")
+  if each(false, true) { tab.click("Next stop") }
+  for button in ["End trip", "Start a trip"] { tab.click(button) }
+  expect tab.stored(:local, "back-row.logbook") == logbook
+  _ = answer(tab, none)
+  expect tab.is_visible("Right to the cent")
+}
+
+test "asking again begins with the old debt, for a call's full time, and holds the memory" {
+  tab = start_short()
+  owed = leave_a_debt(tab)
+  calls = listen(tab)
+  tab.click("Say again?")
+  for time in [500ms, 3800ms] {
+    wait(time)
+    expect text_of(tab, "{lane_of(owed.row)} .words") == "You owe me {written(owed.change())}!"
+    expect text_of(tab, ".caller").lower_ascii() == owed.row
+    expect tab.count(css(".note, .passing, .paying, .heckle")) == 0
+  }
+
+  wait(200ms)
+  expect answer(tab, rightly(owed)).0[..2] == calls
+  expect text_of(tab, ".move") == "▲ Up a level | Held: you asked again"
+}
+
+test "at the player's own pace, the reminder is held for its second" {
+  tab = start_short()
+  _ = leave_a_debt(tab)
+  calls = listen(tab)
+  open_tab("/").click("Wait for me")
+  tab.click("Say again?")
+  wait(1300ms)
+  tab.press("enter")
+  wait(1m)
+  expect text_of(tab, ".words").starts_with("You owe me")
+  tab.press("enter")
+  wait(1s)
+  expect call_on_screen(tab) == calls[0]
+}

@@ -35,6 +35,13 @@ task scroll_to_call {
   Window.scroll_into_view("call")
 }
 
+task scroll_to_who_waits {
+  run while game.is_showing_who_waits
+
+  Window.scroll("html", 0, 0)
+  Window.scroll_into_view("must-wait")
+}
+
 view Page() {
   <div class="dark" on.keydown={press_key(event)}>
     match game.trip {

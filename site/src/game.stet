@@ -25,6 +25,8 @@ pub var progress_before = Progress {}
 var cue = Cue.quiet
 var turns_finished = 0
 var has_had_reading_time = false
+var has_shown_who_waits = false
+var is_tab_visible = true
 
 pub live is_listening = @trip?.stop.stage == :listening
 pub live is_moving = @is_listening and not @is_paused
@@ -37,6 +39,8 @@ pub live turn: Shout? = if @is_moving and @cue != :quiet {
 
 pub live heckle = if @cue == :interrupted { @turn?.heckle() } else { none }
 pub live can_finish_turn = @turn is not none and @has_had_reading_time
+pub live is_showing_who_waits = @trip?.waiting() is not none
+pub live can_drive_on = not @is_showing_who_waits or @has_shown_who_waits
 
 pub fn start_trip() {
   claim @trip is some(now)
@@ -84,17 +88,26 @@ pub fn return_to_change() {
 }
 
 pub fn tell_driver(total: Amount?) {
+  claim if old @trip?.stop.stage == :paying_driver { not @has_shown_who_waits }
+
   if edit @trip is some(trip) and trip.stop.tell_driver(total) is some(marking) {
+    @has_shown_who_waits = false
     @progress_before = saved.progress
     saved.record(marking)
   }
 }
 
+// A debt is only carried on once the review has shown it for long enough to read.
 pub fn drive_on() {
   claim if old @trip is some(was) and was.stop.stage is :marked(_) and not was.is_at_last_stop() {
-    @trip is some(now) and now.stop.script.is_dealt_for(old saved.progress, was.fare)
+    if was.waiting() is none or old @has_shown_who_waits {
+      @trip is some(now) and now.stop.script.is_dealt_for(old saved.progress, was.fare) and now.stop.script.old_debt == was.waiting()
+    } else {
+      identical(@trip, old @trip)
+    }
   }
 
+  if not @can_drive_on { return }
   progress = saved.progress
   if edit @trip is some(trip) {
     @has_arrived = trip.is_at_last_stop() and trip.stop.stage is :marked(_)
@@ -126,6 +139,21 @@ task time_reading {
   if @turn is none { return }
   await sleep(reading_time)
   @has_had_reading_time = true
+}
+
+// If a hidden tab cuts this short, it starts afresh.
+task time_who_waits {
+  run while @is_showing_who_waits and @is_tab_visible
+
+  await sleep(reading_time)
+  @has_shown_who_waits = true
+}
+
+task watch_tab {
+  loop {
+    @is_tab_visible = Window.is_visible()
+    await Window.wait_for(["visibilitychange"])
+  }
 }
 
 task say_call {

@@ -1,6 +1,7 @@
 // These need a real browser's layout, so they run in Chromium.
 import test_tabs { BrowserTab, becomes_true, css, open_tab, wait }
 import ./player { listen, open_with, play_stop, rightly }
+import ./running_short { give_up }
 
 with test_tabs
 
@@ -107,6 +108,24 @@ test "on a phone, nothing that the front seat shouts covers the fare" {
 
     expect is_call_readable(tab, width, height)
     wait(400ms)
+  }
+}
+
+test "who must wait is in sight and uncovered for its whole second, in a window of any shape" {
+  set_time_limit(3m)
+  (width, height) = each((360, 640), (320, 480), (320, 260), (667, 375), (568, 260))
+  tab = open_with(15, 9)
+  tab.set_frame_rate(4)
+  tab.resize(width, height)
+  for control in ["Run short of change", "Start a trip"] { tab.click(control) }
+  give_up(tab)
+  for _ in 0..3 {
+    expect is_in_window(tab, css("#must-wait"), width, height)
+    notice = tab.bounding_box(css("#must-wait"))
+    expect notice.y >= tab.bounding_box(css(".panel")).y
+    expect not notice.overlaps(tab.bounding_box("Next stop"))
+    if height > 260 { expect is_in_window(tab, css(".demand"), width, height) }
+    wait(600ms)
   }
 }
 

@@ -109,10 +109,53 @@ test "a row waits for its right change, whatever it was sent" {
   tab = start_short()
   owed = who_waits(listen(tab)) else panic("nobody waits")
   send(tab, owed.row, owed.change() - 1000)
-  _ = give_change(tab, (_, _) => none)
-  tab.click("I’ve lost count")
+  give_up(tab)
   expect result_for(tab, owed.row).contains("Bad sum")
   expect text_of(tab, lane_of(owed.row)) == "You owe me {written(owed.change())}!"
+}
+
+// Answers nothing more, and returns at the moment that the review comes on.
+pub fn give_up(tab: BrowserTab) {
+  _ = listen(tab)
+  for button in ["That’s everyone", "I’ve lost count"] { tab.click(button) }
+}
+
+fn expect_held_for_a_second(tab: BrowserTab) {
+  for time in [100ms, 700ms, 190ms] {
+    wait(time)
+    tab.press("enter")
+    expect tab.is_disabled("Next stop") and tab.is_visible(css("#must-wait"))
+  }
+
+  wait(20ms)
+  tab.press("enter")
+  expect tab.is_visible(css(".listening"))
+}
+
+test "each review that names a waiting row stays for a second" {
+  tab = start_short()
+  give_up(tab)
+  open_tab("/").click("Harder memory")
+  expect_held_for_a_second(tab)
+  give_up(tab)
+  expect_held_for_a_second(tab)
+}
+
+test "time in a hidden tab doesn't count toward that second" {
+  tab = start_short()
+  give_up(tab)
+  wait(700ms)
+  tab.hide()
+  wait(10s)
+  tab.show()
+  expect_held_for_a_second(tab)
+}
+
+test "a review where nobody waits isn't held for that long" {
+  tab = player.start_with(6, 4)
+  give_up(tab)
+  wait(610ms)
+  expect tab.is_enabled("Next stop")
 }
 
 test "nothing shows the old debt until the review, which lists it in its row's place" {
@@ -162,8 +205,7 @@ test "an old debt by itself holds the sums, wherever it goes, and the page says 
   owed = leave_a_debt(tab)
   calls = listen(tab)
   send(tab, if each(false, true) { owed.row } else { calls[0].row }, owed.change())
-  _ = give_change(tab, (_, _) => none)
-  tab.click("I’ve lost count")
+  give_up(tab)
   expect text_of(tab, ".move") == "Held: no sum to go by | ▼ Down a step"
 }
 

@@ -1,7 +1,14 @@
 .review { display: flex; flex: 1 0 auto; flex-direction: column; gap: 0.75rem }
 h2 { font-size: 1.25rem }
 
-#must-wait { padding: 0.45rem 0.7rem; border: 2px solid var(--yellow); border-radius: 10px; line-height: 1.35 }
+/* When this is scrolled into view, it leaves room for the headline above and the button below. */
+#must-wait {
+  padding: 0.45rem 0.7rem;
+  border: 2px solid var(--yellow);
+  border-radius: 10px;
+  line-height: 1.35;
+  scroll-margin-block: 3rem 5rem;
+}
 #must-wait strong { color: var(--yellow) }
 
 ul { display: grid; gap: 0.4rem; margin: 0; padding: 0; list-style: none }

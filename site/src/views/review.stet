@@ -78,11 +78,12 @@ pub fn tone_of(mistake: Mistake?, is_right: Bool) -> Literal {
 
 // This sleeps for a moment, so that a second press of Enter doesn't skip the review.
 pub view DriveOn(trip: Trip) {
-  var is_ready = false
+  var is_awake = false
+  live is_ready = @is_awake and game.can_drive_on
 
   task wake {
     await sleep(600ms)
-    @is_ready = true
+    @is_awake = true
   }
 
   <button

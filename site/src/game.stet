@@ -88,8 +88,6 @@ pub fn return_to_change() {
 }
 
 pub fn tell_driver(total: Amount?) {
-  claim if old @trip?.stop.stage == :paying_driver { not @has_shown_who_waits }
-
   if edit @trip is some(trip) and trip.stop.tell_driver(total) is some(marking) {
     @has_shown_who_waits = false
     @progress_before = saved.progress
@@ -101,7 +99,9 @@ pub fn tell_driver(total: Amount?) {
 pub fn drive_on() {
   claim if old @trip is some(was) and was.stop.stage is :marked(_) and not was.is_at_last_stop() {
     if was.waiting() is none or old @has_shown_who_waits {
-      @trip is some(now) and now.stop.script.is_dealt_for(old saved.progress, was.fare) and now.stop.script.old_debt == was.waiting()
+      @trip is some(now)
+        and now.stop.script.is_dealt_for(old saved.progress, was.fare)
+        and now.stop.script.old_debt == was.waiting()
     } else {
       identical(@trip, old @trip)
     }

@@ -1,6 +1,6 @@
 // Judges the change that was sent to each row, and works out why it's wrong when it is.
 import ./call { Call, People, Row, Tender }
-import ./debt { Debt, open_debts }
+import ./debt { Debt, find_debt }
 import ./mistake { Mistake }
 import ./money { Amount }
 
@@ -120,11 +120,11 @@ pub fn judge(calls: [Call], sent: Sent, row: Row, old_debt: Debt? = none) -> Ver
   // What each verdict tells the player is true of what was sent and owed.
   claim if result is some(verdict) { is_true_of(verdict, calls, old_debt, sent, row) }
 
-  debts = open_debts(calls, old_debt)
   debt = debt_of(calls, old_debt, row)
   amount = sent.get(row) else return debt.map(unpaid => judge_unpaid(calls, old_debt, sent, unpaid))
   if debt?.cents == amount { return :right }
-  owner = waiting_for(debts, sent, amount) else debts.first_where(other => other.cents == amount)
+  owner = waiting_for(calls, old_debt, sent, amount)
+    else find_debt(calls, old_debt, other => other.cents == amount)
   if owner is some(other) { return :wrong_row(other.row) }
   if debt is none { return :not_owed }
 
@@ -137,8 +137,8 @@ fn debt_of(calls: [Call], old_debt: Debt?, row: Row) -> Debt? {
 }
 
 // Finds a group that's owed this amount and didn't get it.
-fn waiting_for(debts: [Debt], sent: Sent, amount: Amount) -> Debt? {
-  debts.first_where(debt => debt.cents == amount and sent.get(debt.row) != amount)
+fn waiting_for(calls: [Call], old_debt: Debt?, sent: Sent, amount: Amount) -> Debt? {
+  find_debt(calls, old_debt, debt => debt.cents == amount and sent.get(debt.row) != amount)
 }
 
 // A row that's still waiting is let off only because the row that got its change is marked wrong.
@@ -149,10 +149,11 @@ pub proof fn astray_change_is_counted(calls: [Call], old_debt: Debt?, sent: Sent
 }
 
 fn judge_unpaid(calls: [Call], old_debt: Debt?, sent: Sent, debt: Debt) -> Verdict {
-  debts = open_debts(calls, old_debt)
   for row, amount in sent {
     is_theirs = debt_of(calls, old_debt, row)?.cents == amount
-    if not is_theirs and waiting_for(debts, sent, amount) == debt { return :sent_elsewhere(row) }
+    if not is_theirs and waiting_for(calls, old_debt, sent, amount) == debt {
+      return :sent_elsewhere(row)
+    }
   }
 
   :forgotten

@@ -1,7 +1,7 @@
 // Makes up the calls for a stop.
 import random { Rng }
 import ./call { Call, Fare, Row }
-import ./debt { Debt, open_debts }
+import ./debt { Debt, find_debt }
 import ./heckles { heckles }
 import ./progress { Progress }
 import ./routes { Route, route_at }
@@ -148,9 +148,12 @@ fn needs_every_note(call: Call) -> Bool {
 fn choose_call(edit rng: Rng, possible: [Call], others: [Call], old_debt: Debt?) -> Call {
   claim possible.has(result)
 
-  debts = open_debts(others, old_debt)
-  distinct = possible.filter(call => debts.all(debt => debt.cents != call.change()))
-  apart = distinct.filter(call => debts.all(debt => (debt.cents - call.change()).abs() != 1000))
+  distinct = possible.filter(
+    call => find_debt(others, old_debt, debt => debt.cents == call.change()) is none
+  )
+  apart = distinct.filter(
+    call => find_debt(others, old_debt, debt => (debt.cents - call.change()).abs() == 1000) is none
+  )
   clearest = apart.filter(call => others.all(other => other.tender != call.tender))
   clear = rng.choice(clearest) else rng.choice(apart)
   choice = clear else rng.choice(distinct) else rng.choice(possible)

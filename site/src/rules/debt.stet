@@ -12,9 +12,9 @@ pub fn Debt.of(call: Call) -> Debt { Debt { row: call.row, cents: call.change() 
 pub fn Debt.words(self) -> Text { "You owe me {rands(@cents)}" }
 
 // The old debt is first, so that a stray amount which could be either isn't taken for a worked sum.
-pub fn open_debts(calls: [Call], old_debt: Debt?) -> List<Debt> {
-  new_debts = calls.map(call => Debt.of(call))
-  if old_debt is some(debt) { [debt] + new_debts } else { new_debts }
+pub fn find_debt(calls: [Call], old_debt: Debt?, fits: fn(Debt) -> Bool) -> Debt? {
+  if old_debt is some(debt) and fits(debt) { return debt }
+  Debt.of(try calls.first_where(call => fits(Debt.of(call))))
 }
 
 // Of the calls that came before any latecomer, the debt that the bag is too short to pay.

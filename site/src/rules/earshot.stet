@@ -5,7 +5,11 @@ import ./dealer { Turn }
 import ./debt { Debt }
 import ./shout { Shout }
 
-pub type Earshot { pub readonly reminder: Debt?, coming: List<Turn>, pub readonly heard: List<Call> }
+pub type Earshot {
+  pub readonly reminder: Debt?,
+  coming: List<Turn>,
+  pub readonly heard: List<Call>,
+}
   // However often a call is repeated, it's owed only once.
   claim @heard.all_distinct(call => call)
 

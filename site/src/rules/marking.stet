@@ -53,7 +53,8 @@ pub fn mark(
     }
   }
 
-  claim result.total == total and result.total_verdict == judge_total(calls, sent, total, old_debt: old_debt)
+  claim result.total == total
+    and result.total_verdict == judge_total(calls, sent, total, old_debt: old_debt)
   claim result.books == Books.of(calls) and result.was_repeated == was_repeated
   claim result.old_debt == old_debt
 
@@ -63,10 +64,16 @@ pub fn mark(
 }
 
 // If no row has paid twice, the review has every call once, and its debts add up to its books.
-pub proof fn marks_match_the_books(calls: [Call], sent: Sent, total: Amount?, was_repeated: Bool) {
+pub proof fn marks_match_the_books(
+  calls: [Call],
+  old_debt: Debt?,
+  sent: Sent,
+  total: Amount?,
+  was_repeated: Bool,
+) {
   require calls.all_distinct(call => call.row)
 
-  spec marking = mark(calls, sent, total, was_repeated: was_repeated)
+  spec marking = mark(calls, sent, total, was_repeated: was_repeated, old_debt: old_debt)
   claim is_permutation(marking.debts(), calls)
   claim every call in calls { marking.debts().count_of(call) == 1 }
   claim marking.debts().sum(call => call.change()) == marking.books.owed
@@ -86,7 +93,7 @@ proof fn debts_are_distinct(marks: [Mark]) {
   if marks.size > 0 { debts_are_distinct(marks[..marks.size - 1]) }
 }
 
-// The debts that the review asks about.
+// The debts that the review asks about, apart from an old one.
 pub spec fn Marking.debts(self) -> [Call] { @marks.filter_map(marked => marked.call) }
 
 fn mark_row(calls: [Call], old_debt: Debt?, sent: Sent, row: Row) -> Mark? {

@@ -245,5 +245,25 @@ pub proof fn every_call_is_asked_about_once(stop: Stop, marking: Marking) {
 
   prove every turn in stop.script.turns { stop.earshot.heard.has(turn.call) }
 
-  marks_match_the_books(stop.earshot.heard, stop.sent, marking.total, stop.was_repeated)
+  marks_match_the_books(
+    stop.earshot.heard, stop.script.old_debt, stop.sent, marking.total, stop.was_repeated,
+  )
+}
+
+// The review has just the old debt that was dealt, once, and judges its row on that amount alone.
+pub proof fn old_debt_is_asked_about_once(stop: Stop, marking: Marking) {
+  require stop.stage == :marked(marking)
+
+  claim marking.marks.all_distinct(marked => marked.row)
+  claim every marked in marking.marks {
+    if marked.old_debt is some(debt) { stop.script.old_debt == debt and marked.row == debt.row }
+  }
+
+  claim if stop.script.old_debt is some(debt) {
+    any marked in marking.marks {
+      marked.old_debt == debt
+        and marked.call is none
+        and (marked.verdict == :right) == (stop.sent.get(debt.row) == debt.cents)
+    }
+  }
 }

@@ -9,9 +9,9 @@ with test_tabs
 
 const switch = "Run short of change"
 
-// Three rows call, at a level with large notes.
-fn start_short() -> BrowserTab {
-  tab = open_with(6, 4)
+// By default three rows call, at a level with large notes.
+fn start_short(sums: Int = 6, memory: Int = 4) -> BrowserTab {
+  tab = open_with(sums, memory)
   tab.click(switch)
   tab.click("Start a trip")
   tab
@@ -77,10 +77,16 @@ test "a trip keeps the setting that it began with" {
 }
 
 test "each review says who must wait, and the cash-up counts every call once" {
-  tab = start_short()
+  (sums, memory) = each((6, 4), (15, 9))
+  tab = start_short(sums: sums, memory: memory)
+  stops = tab.texts(css("header li"))
   var all = List<Heard>(), owed: Heard? = none, waits = 0
-  for button in ["Next stop", "Next stop", "Next stop", "Cash up"] {
+  for at, button in ["Next stop", "Next stop", "Next stop", "Cash up"] {
     (calls, waiting) = answer(tab, if owed is some(call) { rightly(call) } else { none })
+    if owed is some(call) {
+      expect result_for(tab, call.row) == "Owed from {stops[at - 1]} Right {written(call.change())}"
+    }
+
     all.extend(calls)
     owed = if button == "Cash up" { none } else { waiting }
     expect tab.is_visible("Right to the cent") and tab.texts(css(".books b")) == books_of(calls)

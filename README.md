@@ -52,7 +52,7 @@ The page only sees your answer, so a bad sum that happens to equal another row's
 
 With "Run short of change" on, a big debt is carried through the next stop's calls. The switch starts off, and a trip keeps the setting that it began with.
 
-**Who waits.** At any stop but the last, if at least two rows call before any latecomer, the one of them that's owed most has to wait, provided that it's owed R50 or more. A tie goes to the row nearer the front. You answer and are marked as usual, and only the review says who must wait. That row shouts "You owe me R64!" in place of its thanks or complaint, and the amount is its right change, whatever you sent. "Next stop" does nothing until this has shown for a second. If a hidden tab cuts that second short, it starts again.
+**Who waits.** At any stop but the last, if at least two rows call before any latecomer, the one of them that's owed most has to wait, provided that it's owed R50 or more. A tie goes to the row nearer the front. You answer and are marked as usual, and only the review says who must wait. That row shouts "You owe me R64!" in place of its thanks or complaint, and the amount is its right change, whatever you sent. Like the rest of the review, it isn't spoken. "Next stop" does nothing until this has shown for a second. If a hidden tab cuts that second short, it starts again.
 
 **The next stop.** The old debt is one of the open debts, so one row fewer calls, though at least one always does. The waiting row doesn't call, even as a latecomer. New debts avoid its amount and those R10 away, as they avoid each other's. You pay it like any other change, and it never waits twice. Until the review, nothing shows it unless you press "Say again?", which begins with its "You owe me R64!", shown, held and spoken like any repeated call.
 
@@ -61,7 +61,7 @@ With "Run short of change" on, a big debt is carried through the next stop's cal
 - The exact amount is "Right". "Forgotten", "Still waiting" and "Wrong row" are as in the table. Any other amount is "Misremembered", which counts against memory.
 - When other rows are marked, the old debt is that row's change, so it's a "Wrong row" anywhere else. The note that it came from belongs to the stop before, and isn't "another row's money" for a "Wrong note".
 - Recalling it isn't a worked sum, so by itself it never raises the sums, wherever it goes.
-- The driver's total is this stop's fares alone. For "Follows on", the old debt counts as money from its row. Failing that, a total that's over or under by exactly the old debt is "Misremembered".
+- The driver's total is this stop's fares alone, and the hint under his question says so at every stop of such a trip. For "Follows on", the old debt counts as money from its row. Failing that, a total that's over or under by exactly the old debt is "Misremembered".
 - That's the limit of what the page can tell. Any other total is judged as usual, so one that's out by the old debt and by something else too, or by an amount that you misremembered, can be called a bad sum.
 - The review lists the old debt in its row's place, with the stop that it came from. Its line about what came forward covers only this stop's calls.
 
@@ -72,23 +72,28 @@ With "Run short of change" on, a big debt is carried through the next stop's cal
 **Proved,** for every input, of calls that return. The files are in site/src/rules.
 
 - **Money handed forward equals fares plus change owed, to the cent,** for each call and for any list of calls (call.stet, books.stet).
-  - A review's books are those of the calls that were heard, and its rows' debts add up to the change in them (marking.stet, stop.stet).
+  - A review's books are those of the calls that were heard, and those rows' debts add up to the change in them. An old debt is in neither (marking.stet, stop.stet).
   - The cash-up's books count each of the trip's calls once, and are the sum of the reviews' books (trip.stet).
 - **The right change sent to the wrong row counts against memory and never makes the sums easier.** Memory falls a step unless it's at the bottom, and the sums don't fall, whatever else was answered at that stop (fairness.stet). What counts is the change that each row holds when you answer the driver, and not an amount that you've replaced or taken back.
-  - Each stop is dealt from the levels that it's given. Its calls are chosen from all that the sums level allows at the trip's fare, and memory sets how many come before any latecomer. A trip's fare is one of its starting level's (dealer.stet, trip.stet).
-- **Every debt asked about was shown earlier in the trip.** A stop is marked only on calls that were heard. A call is only heard by first being the one on show, and nothing is asked while a call is on show (earshot.stet, stop.stet).
-  - Each call that's dealt is shown and then asked about exactly once, however often it's repeated. A latecomer stays quiet while no change has gone back, or their own row holds some. One who never calls isn't asked about.
-  - No row pays twice at a stop (dealer.stet), and nobody first calls from a row that already holds change (stop.stet).
-- **Only "Say again?" brings back a finished call,** and a stop's marking records that it did (stop.stet).
+  - Each stop is dealt from the levels that it's given. Its calls are chosen from all that the sums level allows at the trip's fare, and memory sets how many come before any latecomer. An old debt takes the place of one, but never the only one. A trip's fare is one of its starting level's (dealer.stet, trip.stet).
+- **Every debt asked about was shown earlier in the trip.** A stop is marked only on calls that were heard, and on any old debt, which is the change of a call that was heard at the stop before. A call is only heard by first being the one on show, and nothing is asked while a call is on show (earshot.stet, stop.stet).
+  - Each call that's dealt is shown and then asked about exactly once at its stop, however often it's repeated. A latecomer stays quiet while no change has gone back, or their own row holds some. One who never calls isn't asked about.
+  - No row pays twice at a stop, a waiting row doesn't pay at all (dealer.stet), and nobody first calls from a row that already holds change (stop.stet).
+- **A debt that waits is asked about exactly once more, at the next stop, for the same row and amount. None is left at the cash-up.**
+  - Who waits is just as "Running short of change" says, and nobody does with the switch off (debt.stet, trip.stet).
+  - A trip's first stop has no old debt, and driving on deals the one that waits and no other (trip.stet). A stop never changes its old debt, and marks it once (stop.stet).
+- **A wrong amount for an old debt counts against memory, and is never a bad sum.** Memory falls a step unless it's at the bottom, whatever else was answered. Sending only the old debt's amount never raises the sums, as long as no new debt is that amount too (fairness.stet).
+- **Only "Say again?" brings back a finished call,** or puts an old debt on show among the calls, where it goes first. A stop's marking records that it did (stop.stet).
   - Sending change sets that row's amount, and taking it back empties that row. Neither does anything else, except to bring on a latecomer who hasn't called yet. Sending does that if no row held change and this isn't their row. Taking back does if this is their row and another still holds change.
 - Change is marked right exactly when it's what that row is owed, and the driver's total exactly when it's the fares. Every other verdict is true of what was sent, as is the row, note or number of people that it names (change.stet, driver.stet). A stop is "Right to the cent" exactly when every answer is right (fairness.stet, wording.stet).
 - Each level moves just as "How mistakes are told apart" says, in terms of the amounts that were owed and answered. So a bad sum does lower the sums, and each skill falls only for a mistake of its own kind. After a mix-up, the sums are proved to stay if a row got a bad sum, and otherwise only to stay or rise (fairness.stet).
-- Someone who only forgets rows, miscounts groups or loses count never gets easier sums, even if the driver's total is out because of it. That covers a total of up to four fares for each row that paid, and what their change leaves of all the money, or of the money from the rows that they sent it to. It doesn't cover a group that's taken for five or more (fairness.stet).
+- Someone who only forgets rows, miscounts groups, misremembers an old debt or loses count never gets easier sums, even if the driver's total is out because of it. That covers a total of up to four fares for each row that paid, one that's out by just the old debt, and what their change leaves of all the money, or of the money from the rows that they sent it to. It doesn't cover a group that's taken for five or more (fairness.stet).
 - Recording a stop moves the levels by that stop's marking, and adds it to the latest 40 (logbook.stet).
 
 **Proved of the page,** on Stet's experimental model of its state (app.stet, game.stet):
 
-- Starting a trip and driving on both deal from the saved levels.
+- Starting a trip and driving on both deal from the saved levels, and a trip starts with the saved "Run short of change".
+- `game.drive_on` carries no debt to the next stop unless the page's state says that the review has had its second. Starting and timing that second are only tested.
 - `game.finish_turn` counts no call as heard unless the page's state has it on show, and says that it has had its second. The clock that says so is only tested. Every timed pace is longer than that second (pace.stet).
 - No handler records any marking but that of the current stop, and nothing but recording a stop or changing a setting writes to the browser's storage.
 
@@ -99,12 +104,13 @@ With "Run short of change" on, a big debt is carried through the next stop's cal
 - That the page really draws the call on show, for its full time and not in a hidden tab. One test pauses, hides and replays at random, and compares the review with the calls that it saw. Others check that each call is in sight and readable, in windows from 320 by 260 up.
 - That no debt is asked about unless its call was on the screen for a second, whatever is pressed and at any pace. One test presses at random moments and times each call. Others check when "Got it" is ready, and that it keeps the focus.
 - That nothing else on the page acts as "Say again?", or draws a finished call again. The same random presses check that.
+- That the review draws the row and the amount that wait, in sight in windows from 320 by 260 up, and that the next stop draws nothing of them unless you ask. Also that the page only changes stops by driving on, and that ending a trip drops the debt.
 - That a marked stop reaches the saved levels exactly once.
-- The routes themselves: that a higher level has no smaller fares, groups or notes. Also that a level's calls all come up, that nobody pays with a note that they could have kept, that no two rows are owed the same at a route's own fares, and that change which is R10 out is a bad sum.
-- Whether an unpaid row is called "Forgotten" or "Still waiting" at a stop with a mix-up, whether a total then "follows on", and the cash-up's tally and counts.
+- The routes themselves: that a higher level has no smaller fares, groups or notes. Also that a level's calls all come up, that nobody pays with a note that they could have kept, that no two rows are owed the same at a route's own fares, that no new debt is an old one's amount or R10 from it, and that change which is R10 out is a bad sum.
+- Whether an unpaid row is called "Forgotten" or "Still waiting" at a stop with a mix-up, whether a total then "follows on", and the cash-up's tally and counts, including that a debt which waited counts once.
 - That the row and the amount that you enter are the ones that get marked.
 - Reading and writing amounts, and the rest of the wording, including the words of a call.
-- Everything on the screen. The page tests play as a person would, reading the calls off the page and doing their own sums. They cover the review, the cash-up, the charts, saving, two tabs at once, and phone layouts.
+- Everything on the screen. The page tests play as a person would, reading the calls off the page and doing their own sums. They cover the review, the cash-up, the charts, saving, two tabs at once, and phone layouts, where no call may cover the fare.
 
 **Neither:** how the voice sounds. The tests check what it's asked to say. The page has only been tried in Chromium, and not with a screen reader.
 

@@ -7,6 +7,10 @@ A mental arithmetic drill for the *gaatjie*, the fare collector on a Cape Town m
     stet test           # runs the tests, some of them in Chromium
     stet release        # writes the site to site/dist
 
+## A question for the owner
+
+**Does change that has to wait leave the bag?** The ticket for counting the bag adds up what every row held at every stop, and doesn't mention "Run short of change". There, a waiting row is answered at two stops, so a trip with every answer right would end "R64 short". The page counts that debt once, at the stop where it's paid, as "Counting the bag" says. So a slip at that row before it waits is marked, but costs no rands.
+
 ## How to play
 
 A trip is four stops at one fare. At each stop:
@@ -66,6 +70,15 @@ With "Run short of change" on, a big debt is carried through the next stop's cal
 - The review lists the old debt in its row's place, with the stop that it came from. Its line about what came forward covers only this stop's calls.
 
 **The cash-up.** A debt that waited counts once in "Debts paid right", and as right only if it was right at both stops. "Misremembered" has its own advice, and is in the cash-up's tally and the history's whenever it has happened. Ending a trip early drops a waiting debt at no cost.
+
+## Counting the bag
+
+Under its line about what came forward, the cash-up says how much change you sent back on the trip, and how that leaves the bag: "You sent back R120, so the bag is R10 short." It's short if you sent more than the change in the line above, and over if you sent less, by exactly the gap. Otherwise it balances.
+
+- What you sent back is what each row held when you answered the driver, at each of the four stops. Money at a wrong row, or at one that never paid, counts. An amount that you replaced or took back doesn't, and neither does what you told the driver.
+- A row that has to wait gets nothing at that stop, whatever you sent it, since it's still owed all of its change. What it holds at the next stop counts.
+- Mistakes can cancel out, and a shortage can be more than the driver's takings.
+- Each trip starts from nothing, and counting changes no mark, level or saved data.
 
 ## The rules it keeps
 

@@ -1,7 +1,7 @@
 // A trip is four stops on one route, at one fare.
 import random { Rng }
 import ./books { Books }
-import ./call { Call, Fare }
+import ./call { Call, Fare, Row }
 import ./dealer { deal }
 import ./debt { Debt, debt_to_wait }
 import ./lists { sums_agree }
@@ -149,4 +149,9 @@ pub proof fn cash_up_adds_up_the_reviews(trip: Trip) {
     markings,
     marking => marking.books.owed,
   )
+}
+
+// The change that has left the bag, whoever it went to.
+pub fn Trip.sent_back(self) -> Int {
+  @stops().sum(stop => Row.all.sum(row => Int(stop.sent.get(row) else 0)))
 }

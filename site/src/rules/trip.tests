@@ -2,7 +2,7 @@ import ./call { Row }
 import ./dealer { Script, Turn }
 import ./money { Amount }
 import ./samples { back_call, back_debt, next_calls }
-import ./wording { headline }
+import ./wording { bag_count, headline }
 
 fn forget_everyone(edit trip: Trip) {
   while trip.stop.stage is :listening { trip.stop.finish_turn() }
@@ -43,21 +43,28 @@ fn redeal(edit trip: Trip, calls: [Call], latecomer: Turn? = none) {
   trip.stop = Stop(Script(turns, latecomer: latecomer, old_debt: trip.stop.script.old_debt))
 }
 
-// Every answer is right, except that the row in `slip` gets that amount, or nothing.
-fn play(edit trip: Trip, slip: (Row, Amount?)? = none) -> Marking {
-  edit stop = trip.stop
+fn pay_everyone(edit stop: Stop) {
   while stop.stage is :listening {
     stop.finish_turn()
     for call in copy stop.earshot.heard { stop.send(call.row, call.change()) }
   }
 
   if copy stop.script.old_debt is some(debt) { stop.send(debt.row, debt.cents) }
-  if slip is some((row, sent)) {
-    if sent is some(amount) { stop.send(row, amount) } else { stop.take_back(row) }
-  }
+}
 
+fn amend(edit stop: Stop, row: Row, sent: Amount?) {
+  if sent is some(amount) { stop.send(row, amount) } else { stop.take_back(row) }
+}
+
+fn right_total(stop: Stop) -> Amount? { Amount.of(stop.earshot.heard.sum(call => call.fares())) }
+
+// Every answer is right, except that the row in `slip` gets that amount, or nothing.
+fn play(edit trip: Trip, slip: (Row, Amount?)? = none) -> Marking {
+  edit stop = trip.stop
+  pay_everyone(edit stop)
+  if slip is some((row, sent)) { amend(edit stop, row, sent) }
   stop.finish_change()
-  stop.tell_driver(Amount.of(stop.earshot.heard.sum(call => call.fares()))) else panic("not marked")
+  stop.tell_driver(right_total(stop)) else panic("not marked")
 }
 
 fn in_rands(books: Books) -> List<Int> {
@@ -144,4 +151,88 @@ test "a debt that waits is asked about once more even if it's forgotten, and non
   }
 
   expect shown is none
+}
+
+// The four stops' change is R8, R26, R16 and R38, and R8 and R14.
+const calls_to_count: List<List<Call>> = [
+  [front_call],
+  [second_call],
+  [next_calls[0], Call { row: :back, people: 1, fare: 1200, tender: :fifty }],
+  [front_call, next_calls[1]],
+]
+
+// At this stop, counting from 1, the row is sent that amount, or has its change taken back.
+data Slip { at: Int, row: Row, sent: Amount? }
+
+// Plays those stops. Each begins with its right change, and a latecomer calls at the last.
+fn trip_with(slips: [Slip], latecomer: Turn? = none, first_total: Amount = 1200) -> Trip {
+  var trip = Trip(1, Progress { memory: 0 })
+  for index, calls in calls_to_count {
+    redeal(edit trip, calls, latecomer: if index == 3 { latecomer } else { none })
+    pay_everyone(edit trip.stop)
+    for slip in slips.filter(it => it.at == index + 1) {
+      amend(edit trip.stop, slip.row, slip.sent)
+    }
+
+    trip.stop.finish_change()
+    _ = trip.stop.tell_driver(if index == 0 { first_total } else { right_total(trip.stop) })
+    trip.drive_on(Progress {})
+  }
+
+  trip
+}
+
+test "the bag balances when every answer is right" {
+  trip = trip_with([])
+  expect in_rands(trip.books()) == [230, 120, 110]
+  expect bag_count(trip) == "You sent back R110, so the bag balances."
+}
+
+const ten_too_much = Slip { at: 2, row: :second, sent: 3600 }
+
+test "too much change leaves the bag short, and the books as they were" {
+  trip = trip_with([ten_too_much])
+  expect bag_count(trip) == "You sent back R120, so the bag is R10 short."
+  expect in_rands(trip.books()) == [230, 120, 110]
+}
+
+test "too little change leaves the bag over" {
+  forgotten = Slip { at: 4, row: :third, sent: none }
+  expect bag_count(trip_with([forgotten])) == "You sent back R96, so the bag is R14 over."
+  expect bag_count(trip_with([ten_too_much, forgotten]))
+    == "You sent back R106, so the bag is R4 over."
+  expect bag_count(trip_with([Slip { ..forgotten, sent: 1350 }]))
+    == "You sent back R109.50, so the bag is R0.50 over."
+}
+
+test "money at a wrong row, or at one that never paid, has left the bag" {
+  swapped =
+    trip_with([Slip { at: 4, row: :front, sent: 1400 }, Slip { at: 4, row: :third, sent: 800 }])
+  expect bag_count(swapped) == "You sent back R110, so the bag balances."
+  expect swapped.debts_paid_right() == [true, true, true, true, false, false]
+  expect bag_count(trip_with([Slip { at: 4, row: :second, sent: 800 }]))
+    == "You sent back R118, so the bag is R8 short."
+}
+
+test "the bag doesn't count what was replaced, taken back or told to the driver" {
+  slips = [
+    Slip { at: 1, row: :front, sent: 8000 },
+    Slip { at: 1, row: :front, sent: 800 },
+    Slip { at: 1, row: :back, sent: 500 },
+    Slip { at: 1, row: :back, sent: none },
+  ]
+  expect bag_count(trip_with(slips, first_total: 2000))
+    == "You sent back R110, so the bag balances."
+}
+
+test "a latecomer who gets nothing leaves the bag over" {
+  late = Turn { call: Call { row: :back, people: 1, fare: 1200, tender: :fifty } }
+  trip = trip_with([Slip { at: 4, row: :back, sent: none }], latecomer: late)
+  expect in_rands(trip.books()) == [280, 132, 148]
+  expect bag_count(trip) == "You sent back R110, so the bag is R38 over."
+}
+
+test "a shortage can be more than the driver's takings" {
+  expect bag_count(trip_with([Slip { at: 4, row: :front, sent: 999_900 }]))
+    == "You sent back R10101, so the bag is R9991 short."
 }

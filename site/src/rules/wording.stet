@@ -1,7 +1,8 @@
-// Puts a marking into words: what each row shouts, and what went wrong.
+// Puts a marking into words: what each row shouts, what went wrong, and how that leaves the bag.
 import ./call { Call, Row }
 import ./marking { Mark, Marking }
 import ./money { rands }
+import ./trip { Trip }
 
 fn count_people(count: Int) -> Text { count.with_noun("person", "people") }
 
@@ -98,4 +99,17 @@ pub fn headline(marking: Marking) -> Str {
     }
     (true, true) => "A slip of each kind"
   }
+}
+
+pub fn bag_count(trip: Trip) -> Text {
+  (sent, due) = (trip.sent_back(), trip.books().owed)
+  state = if sent > due {
+    "is {rands(sent - due)} short"
+  } else if sent < due {
+    "is {rands(due - sent)} over"
+  } else {
+    "balances"
+  }
+
+  "You sent back {rands(sent)}, so the bag {state}."
 }

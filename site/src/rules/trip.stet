@@ -151,7 +151,15 @@ pub proof fn cash_up_adds_up_the_reviews(trip: Trip) {
   )
 }
 
-// The change that has left the bag, whoever it went to.
+// The change that has left the bag, whoever it went to. A row that had to wait got nothing at that
+// stop, whatever it was sent, since it's still owed all of its change at the next.
 pub fn Trip.sent_back(self) -> Int {
-  @stops().sum(stop => Row.all.sum(row => Int(stop.sent.get(row) else 0)))
+  stops = @stops()
+  var cents = 0
+  for at, stop in stops {
+    waited = stops.get(at + 1)?.script.old_debt?.row
+    cents += Row.all.sum(row => if waited == row { 0 } else { Int(stop.sent.get(row) else 0) })
+  }
+
+  cents
 }

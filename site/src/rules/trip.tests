@@ -236,3 +236,39 @@ test "a shortage can be more than the driver's takings" {
   expect bag_count(trip_with([Slip { at: 4, row: :front, sent: 999_900 }]))
     == "You sent back R10101, so the bag is R9991 short."
 }
+
+// The back row's R64 waits at the first stop. The trip's change is R98 + R30 + R8 + R8, or R144.
+fn bag_after_waiting(first: (Row, Amount?)?, second: (Row, Amount?)?) -> Text {
+  var trip = Trip(1, three_debts, runs_short: true)
+  calls: List<List<Call>> = [three_calls, next_calls, [front_call], [front_call]]
+  for at, slip in [first, second, none, none] {
+    redeal(edit trip, calls[at])
+    _ = play(edit trip, slip: slip)
+    trip.drive_on(three_debts)
+  }
+
+  bag_count(trip)
+}
+
+test "a row that has to wait gets nothing until the next stop, whatever it was sent" {
+  sent: Amount? = each(some(6400), some(5400), some(999_900), none)
+  expect bag_after_waiting((:back, sent), none) == "You sent back R144, so the bag balances."
+  expect bag_after_waiting((:back, sent), (:back, 7600))
+    == "You sent back R156, so the bag is R12 short."
+  expect bag_after_waiting((:back, sent), (:back, none))
+    == "You sent back R80, so the bag is R64 over."
+}
+
+test "while one row waits, what the others hold still leaves the bag, even the same amount" {
+  expect bag_after_waiting((:third, 6400), none) == "You sent back R208, so the bag is R64 short."
+}
+
+test "right answers balance the bag on any trip" (seed: Int, progress: Progress, runs_short: Bool) {
+  var trip = Trip(seed, progress, runs_short: runs_short)
+  for _ in 0..4 {
+    _ = play(edit trip)
+    trip.drive_on(progress)
+  }
+
+  expect trip.mistakes().is_empty() and trip.sent_back() == trip.books().owed
+}

@@ -1,6 +1,6 @@
 // These need a real browser's layout, so they run in Chromium.
 import test_tabs { BrowserTab, becomes_true, css, open_tab, wait }
-import ./player { listen, open_with, play_stop, rightly }
+import ./player { listen, open_with, play_stop, rightly, send }
 import ./running_short { give_up }
 
 with test_tabs
@@ -127,6 +127,30 @@ test "who must wait is in sight and uncovered for its whole second, in a window 
     if height > 260 { expect is_in_window(tab, css(".demand"), width, height) }
     wait(600ms)
   }
+}
+
+test "on a phone, the largest count of the bag is whole, and just under what came forward" {
+  set_time_limit(3m)
+  tab = open_with(15, 0)
+  tab.set_frame_rate(4)
+  tab.resize(360, 640)
+  tab.click("Start a trip")
+  for _ in 0..4 {
+    for row in player.rows {
+      _ = listen(tab)
+      send(tab, row, 999_999)
+    }
+
+    give_up(tab)
+    wait(1s)
+    tab.click(css(".drive-on"))
+  }
+
+  expect tab.texts(css(".bag"))[0].starts_with("You sent back R199999.80, so the bag is R199")
+  expect is_in_window(tab, css(".bag"), 360, 640)
+  expect not tab.overflows_horizontally(css(".bag")) and not tab.overflows_horizontally(css("html"))
+  (above, line) = (tab.bounding_box(css(".books figcaption")), tab.bounding_box(css(".bag")))
+  expect 0.0 <= line.y - (above.y + above.height) < 10.0
 }
 
 type Interruption = scroll | hide | pause | got_it

@@ -105,6 +105,7 @@ test "each review says who must wait, and the cash-up counts every call once" {
   expect waits >= 2 and tab.texts(css(".books b")) == books_of(all)
   expect tab.texts(css(".figures dd"))[1] == "{all.size} of {all.size}"
   expect not tab.is_visible("Misremembered")
+  expect text_of(tab, ".bag") == "You sent back {books_of(all)[2]}, so the bag balances."
 }
 
 fn books_of(calls: [Heard]) -> List<Text> {
@@ -200,6 +201,7 @@ test "a misremembered debt costs memory, and is in the cash-up and the history" 
       .map(word => word.to_int())
     else panic("no count")
   expect right == debts - 1
+  expect text_of(tab, ".bag").ends_with("so the bag is R10 over.")
   expect text_of(tab, ".advice").starts_with("When a row has to wait")
   expect tab.texts(css(".tally > div")).last() == "Misremembered 1"
   for control in ["Back to the rank", switch] { tab.click(control) }

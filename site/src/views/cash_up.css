@@ -17,6 +17,7 @@ h1 { outline: 0; color: var(--yellow); font-size: clamp(2.4rem, 8vw, 4rem); line
 dt { color: var(--faint); font-size: clamp(0.75rem, 2.6vw, 1rem) }
 dd { margin: 0; font-size: clamp(1.25rem, 5vw, 2.4rem); font-weight: 800 }
 
+.bag { margin-top: 0.35rem; font-size: 0.85rem }
 .advice { padding: 0.7rem 0.9rem; border-radius: 10px; background: var(--night) }
 
 footer { display: flex; flex-wrap: wrap; justify-content: center; gap: 0.75rem }

@@ -4,6 +4,7 @@ import ../rules/advice { advice_for, commonest }
 import ../rules/money { rands }
 import ../rules/routes { route_at }
 import ../rules/trip { Trip }
+import ../rules/wording { bag_count }
 import ../saved
 import ./books { BooksBar }
 import ./meters { Meters }
@@ -28,7 +29,10 @@ pub view CashUp(trip: Trip) {
         </div>
         <div><dt>"Totals right"</dt><dd>"{@totals_right} of {@markings.size}"</dd></div>
       </dl>
-      <BooksBar books={trip.books()}/>
+      <div>
+        <BooksBar books={trip.books()}/>
+        <p class="bag">{bag_count(trip)}</p>
+      </div>
     </section>
     <section class="sheet">
       <h2>"What went wrong"</h2>

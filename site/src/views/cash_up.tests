@@ -1,6 +1,7 @@
-import test_tabs { css, wait }
+import test_tabs { BrowserTab, css, wait }
 import ../player {
-  fares_in, give_change, listen, play_stop, rightly, start, start_with, text_of, written,
+  Heard, fares_in, give_change, listen, play_stop, rightly, send, start, start_with, tell_driver,
+  text_of, written,
 }
 
 with test_tabs
@@ -56,4 +57,67 @@ test "money for a row that never paid is a mistake, but not a debt" {
 
   expect tab.texts(css(".tally > div")).has("Wrong row 4")
   expect tab.texts(css(".figures dd"))[1] == "{debts - 4} of {debts}"
+}
+
+// Plays the stops that are left with every answer right, and returns their change.
+fn finish_rightly(tab: BrowserTab) -> Int {
+  var change = 0
+  while not tab.is_visible(css(".cash-up")) {
+    change += change_in(play_stop(tab, rightly))
+    expect not tab.is_visible(css(".bag"))
+    tab.click(css(".drive-on"))
+  }
+
+  change
+}
+
+fn change_in(calls: [Heard]) -> Int { calls.sum(call => call.change()) }
+
+test "the cash-up says what was sent back, and how that leaves the bag" {
+  (extra, state) = each((0, "balances"), (1000, "is R10 short"), (-50, "is R0.50 over"))
+  tab = start()
+  first = play_stop(tab, call => (call.row, call.change() + extra))
+  tab.click("Next stop")
+  change = change_in(first) + finish_rightly(tab)
+  expect text_of(tab, ".books b.owed") == written(change)
+  expect text_of(tab, ".bag") == "You sent back {written(change + extra)}, so the bag {state}."
+}
+
+test "the bag counts what each row held in the end, and not what the driver was told" {
+  tab = start_with(0, 0)
+  var calls = listen(tab)
+  send(tab, calls[0].row, 8000)
+  calls.extend(listen(tab))
+  for call in calls { send(tab, call.row, call.change()) }
+  strays = player.rows.filter(row => calls.all(call => call.row != row))
+  send(tab, strays[0], 500)
+  tab.click("Take back R5 from the {strays[0]}")
+  send(tab, strays[1], 700)
+  tab.click("That’s everyone")
+  tell_driver(tab, fares_in(calls) + 800)
+  tab.click("Next stop")
+  change = change_in(calls) + finish_rightly(tab)
+  expect text_of(tab, ".bag") == "You sent back {written(change + 700)}, so the bag is R7 short."
+}
+
+test "the next trip's bag starts from nothing, and counting it saves nothing" {
+  tab = start_with(0, 0)
+  _ = play_stop(tab, call => (call.row, call.change() + 1000))
+  tab.click("Next stop")
+  _ = finish_rightly(tab)
+  expect text_of(tab, ".bag").ends_with("R10 short.")
+  tab.click(css("footer .primary"))
+
+  var change = 0, logbook: Text? = none
+  for _ in 0..4 {
+    calls = give_change(tab, (_, _) => none)
+    tell_driver(tab, fares_in(calls))
+    change += change_in(calls)
+    logbook = tab.stored(:local, "back-row.logbook")
+    tab.click(css(".drive-on"))
+  }
+
+  expect text_of(tab, ".books b.owed") == written(change)
+  expect text_of(tab, ".bag") == "You sent back R0, so the bag is {written(change)} over."
+  expect logbook is not none and tab.stored(:local, "back-row.logbook") == logbook
 }

@@ -34,7 +34,7 @@ spec fn got_a_good_sum(calls: [Call], sent: Sent, row: Row) -> Bool {
 }
 
 // That's its change if it paid or has been waiting, and otherwise nothing.
-spec fn got_its_due(calls: [Call], old_debt: Debt?, sent: Sent, row: Row) -> Bool {
+pub spec fn got_its_due(calls: [Call], old_debt: Debt?, sent: Sent, row: Row) -> Bool {
   match due_to(calls, old_debt, row) {
     some(cents) => sent.get(row) == cents
     none => not sent.has(row)
@@ -263,7 +263,7 @@ pub proof fn only_right_answers_are_clean(
   }
 }
 
-proof fn right_change_adds_up(calls: [Call], old_debt: Debt?, sent: Sent) {
+pub proof fn right_change_adds_up(calls: [Call], old_debt: Debt?, sent: Sent) {
   require calls.all_distinct(call => call.row)
   require every call in calls { old_debt?.row != call.row }
   require every row: Row { got_its_due(calls, old_debt, sent, row) }

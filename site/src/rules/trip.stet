@@ -1,7 +1,8 @@
 // A trip is four stops on one route, at one fare.
 import random { Rng }
+import ./bag { debts_follow_on, sent_at }
 import ./books { Books }
-import ./call { Call, Fare, Row }
+import ./call { Call, Fare }
 import ./dealer { deal }
 import ./debt { Debt, debt_to_wait }
 import ./lists { sums_agree }
@@ -31,6 +32,7 @@ pub fn Trip.new(seed: Int, progress: Progress, runs_short: Bool = false) -> Trip
     and result.stop.earshot.heard.is_empty()
   claim result.started_at == progress and result.earlier.is_empty()
   claim result.runs_short == runs_short and result.stop.script.old_debt is none
+  claim debts_follow_on(result.earlier + [result.stop])
   claim before deal(_, dealt_for, _) { dealt_for == progress }
 
   var rng = random.new(seed)
@@ -74,6 +76,7 @@ pub fn Trip.drive_on(edit self, progress: Progress) {
 
   claim @fare == old @fare and @route == old @route and @started_at == old @started_at
   claim @runs_short == old @runs_short
+  claim if debts_follow_on(old @earlier + [old @stop]) { debts_follow_on(@earlier + [@stop]) }
   claim before deal(_, dealt_for, _) { dealt_for == progress }
 
   if @stop.stage is not :marked(_) or @is_at_last_stop() { return }
@@ -154,11 +157,16 @@ pub proof fn cash_up_adds_up_the_reviews(trip: Trip) {
 // The change that has left the bag, whoever it went to. A row that had to wait got nothing at that
 // stop, whatever it was sent, since it's still owed all of its change at the next.
 pub fn Trip.sent_back(self) -> Int {
+  claim result >= 0 and result == sent_at(@earlier + [@stop], none)
+
   stops = @stops()
   var cents = 0
   for at, stop in stops {
-    waited = stops.get(at + 1)?.script.old_debt?.row
-    cents += Row.all.sum(row => if waited == row { 0 } else { Int(stop.sent.get(row) else 0) })
+    invariant cents >= 0 and cents == sent_at(stops[..at], stops.get(at)?.script.old_debt)
+
+    var paid = copy stop.sent
+    if stops.get(at + 1)?.script.old_debt is some(debt) { _ = paid.swap_remove(debt.row) }
+    cents += paid.values().sum(amount => Int(amount))
   }
 
   cents

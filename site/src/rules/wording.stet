@@ -102,6 +102,19 @@ pub fn headline(marking: Marking) -> Str {
 }
 
 pub fn bag_count(trip: Trip) -> Text {
+  // The bag is out by exactly the gap between what the line says went back and the books' change.
+  spec gap = trip.sent_back() - trip.books().owed
+  spec said = rands(trip.sent_back())
+  claim if gap > 0 {
+    result == "You sent back {said}, so the bag is {rands(gap)} short."
+  }
+
+  claim if gap < 0 {
+    result == "You sent back {said}, so the bag is {rands(-gap)} over."
+  }
+
+  claim if gap == 0 { result == "You sent back {said}, so the bag balances." }
+
   (sent, due) = (trip.sent_back(), trip.books().owed)
   state = if sent > due {
     "is {rands(sent - due)} short"

@@ -87,6 +87,9 @@ Under its line about what came forward, the cash-up says how much change you sen
 - **Money handed forward equals fares plus change owed, to the cent,** for each call and for any list of calls (call.stet, books.stet).
   - A review's books are those of the calls that were heard, and those rows' debts add up to the change in them. An old debt is in neither (marking.stet, stop.stet).
   - The cash-up's books count each of the trip's calls once, and are the sum of the reviews' books (trip.stet).
+- **The bag is short or over by exactly the gap between what its line says you sent back and the change in the cash-up's books,** and balances when there's no gap (wording.stet).
+  - What you sent back is all that the rows held at each stop, less what a row held at the stop where it had to wait (trip.stet, bag.stet).
+  - If every row got just its due, the bag balances, even if debts waited (bag.stet). That takes each old debt to be the change of a call at the stop before, which starting a trip and driving on both keep true (trip.stet).
 - **The right change sent to the wrong row counts against memory and never makes the sums easier.** Memory falls a step unless it's at the bottom, and the sums don't fall, whatever else was answered at that stop (fairness.stet). What counts is the change that each row holds when you answer the driver, and not an amount that you've replaced or taken back.
   - Each stop is dealt from the levels that it's given. Its calls are chosen from all that the sums level allows at the trip's fare, and memory sets how many come before any latecomer. An old debt takes the place of one, but never the only one. A trip's fare is one of its starting level's (dealer.stet, trip.stet).
 - **Every debt asked about was shown earlier in the trip.** A stop is marked only on calls that were heard, and on any old debt, which is the change of a call that was heard at the stop before. A call is only heard by first being the one on show, and nothing is asked while a call is on show (earshot.stet, stop.stet).
@@ -118,6 +121,7 @@ Under its line about what came forward, the cash-up says how much change you sen
 - That no debt is asked about unless its call was on the screen for a second, whatever is pressed and at any pace. One test presses at random moments and times each call. Others check when "Got it" is ready, and that it keeps the focus.
 - That nothing else on the page acts as "Say again?", or draws a finished call again. The same random presses check that.
 - That the review draws the row and the amount that wait, in sight in windows from 320 by 260 up, and that the next stop draws nothing of them unless you ask. Also that the page only changes stops by driving on, and that ending a trip drops the debt.
+- That the cash-up draws the bag's line just under the books that it's counted against, and whole on a phone 360 px wide, even at the largest amounts.
 - That a marked stop reaches the saved levels exactly once.
 - The routes themselves: that a higher level has no smaller fares, groups or notes. Also that a level's calls all come up, that nobody pays with a note that they could have kept, that no two rows are owed the same at a route's own fares, that no new debt is an old one's amount or R10 from it, and that change which is R10 out is a bad sum.
 - Whether an unpaid row is called "Forgotten" or "Still waiting" at a stop with a mix-up, whether a total then "follows on", and the cash-up's tally and counts, including that a debt which waited counts once.
@@ -129,7 +133,7 @@ Under its line about what came forward, the cash-up says how much change you sen
 
 ## The code
 
-site/src/rules has the rules, with no state or views. There, fairness.stet and lists.stet hold only proofs. game.stet has the trip and its clock, answer.stet the answer that's being typed, and saved.stet what the browser keeps. The screens are in site/src/views, each with its own styles. player.tests is the simulated player that the page tests share.
+site/src/rules has the rules, with no state or views. There, bag.stet, fairness.stet and lists.stet hold only proofs. game.stet has the trip and its clock, answer.stet the answer that's being typed, and saved.stet what the browser keeps. The screens are in site/src/views, each with its own styles. player.tests is the simulated player that the page tests share.
 
 It uses Stet's look and icons. It leaves out two parts that might have fitted:
 

@@ -82,36 +82,39 @@ Under its line about what came forward, the cash-up says how much change you sen
 
 ## The rules it keeps
 
-**Proved,** for every input, of calls that return. The files are in site/src/rules.
+**Proved,** whatever is dealt and whatever you answer. The files are in site/src/rules. The proofs are about the page's own record of a trip, so "shown" means shown according to that record. What's really drawn, and reading what you type, are only tested. No proof rules out a crash.
 
-- **Money handed forward equals fares plus change owed, to the cent,** for each call and for any list of calls (call.stet, books.stet).
-  - A review's books are those of the calls that were heard, and those rows' debts add up to the change in them. An old debt is in neither (marking.stet, stop.stet).
-  - The cash-up's books count each of the trip's calls once, and are the sum of the reviews' books (trip.stet).
-- **The bag is short or over by exactly the gap between what its line says you sent back and the change in the cash-up's books,** and balances when there's no gap (wording.stet).
-  - What you sent back is all that the rows held at each stop, less what a row held at the stop where it had to wait (trip.stet, bag.stet).
-  - If every row got just its due, the bag balances, even if debts waited (bag.stet). That takes each old debt to be the change of a call at the stop before, which starting a trip and driving on both keep true (trip.stet).
-- **The right change sent to the wrong row counts against memory and never makes the sums easier.** Memory falls a step unless it's at the bottom, and the sums don't fall, whatever else was answered at that stop (fairness.stet). What counts is the change that each row holds when you answer the driver, and not an amount that you've replaced or taken back.
-  - Each stop is dealt from the levels that it's given. Its calls are chosen from all that the sums level allows at the trip's fare, and memory sets how many come before any latecomer. An old debt takes the place of one, but never the only one. A trip's fare is one of its starting level's (dealer.stet, trip.stet).
-- **Every debt asked about was shown earlier in the trip.** A stop is marked only on calls that were heard, and on any old debt, which is the change of a call that was heard at the stop before. A call is only heard by first being the one on show, and nothing is asked while a call is on show (earshot.stet, stop.stet).
-  - Each call that's dealt is shown and then asked about exactly once at its stop, however often it's repeated. A latecomer stays quiet while no change has gone back, or their own row holds some. One who never calls isn't asked about.
-  - No row pays twice at a stop, a waiting row doesn't pay at all (dealer.stet), and nobody first calls from a row that already holds change (stop.stet).
-- **A debt that waits is asked about exactly once more, at the next stop, for the same row and amount. None is left at the cash-up.**
+- **Money handed forward equals fares plus change owed, to the cent,** for each call, each review and the cash-up (call.stet, books.stet).
+  - A review counts just that stop's calls, and their rows' debts add up to its change. It leaves out an old debt (marking.stet, stop.stet).
+  - The cash-up counts each of the trip's calls once, and is the sum of the reviews (trip.stet).
+- **The bag is short or over by exactly the gap between what you sent back and the change that was owed,** and balances when there's no gap (wording.stet).
+  - What you sent back is all that the rows held at each stop, except what a row held at the stop where it was told to wait (trip.stet, bag.stet).
+  - If every row got just its due, the bag balances, even if debts waited (bag.stet).
+- **The right change sent to the wrong row counts against memory and never makes the sums easier,** whatever else you answered at that stop. Memory falls a step unless it's at the bottom. What counts is what each row holds when you answer the driver (fairness.stet).
+- **Every debt asked about was shown earlier in the trip,** by a call at this stop or, for an old debt, at the one before. Nothing is asked while a call is showing (earshot.stet, stop.stet, trip.stet).
+  - Each call is shown and then asked about exactly once at its stop, however often it's repeated. A latecomer stays quiet while no change has gone back, or their own row holds some. One who never calls isn't asked about.
+  - No row pays twice at a stop, and a waiting row doesn't pay at all (dealer.stet). Nobody first calls from a row that already holds change (stop.stet).
+- **A debt that waits is asked about exactly once more, at the next stop, for the same row and amount.** Nobody is told to wait at the last stop, so none is left after it (trip.stet, stop.stet).
   - Who waits is just as "Running short of change" says, and nobody does with the switch off (debt.stet, trip.stet).
-  - A trip's first stop has no old debt, and driving on deals the one that waits and no other (trip.stet). A stop never changes its old debt, and marks it once (stop.stet).
-- **A wrong amount for an old debt counts against memory, and is never a bad sum.** Memory falls a step unless it's at the bottom, whatever else was answered. Sending only the old debt's amount never raises the sums, as long as no new debt is that amount too (fairness.stet).
-- **Only "Say again?" brings back a finished call,** or puts an old debt on show among the calls, where it goes first. A stop's marking records that it did (stop.stet).
-  - Sending change sets that row's amount, and taking it back empties that row. Neither does anything else, except to bring on a latecomer who hasn't called yet. Sending does that if no row held change and this isn't their row. Taking back does if this is their row and another still holds change.
-- Change is marked right exactly when it's what that row is owed, and the driver's total exactly when it's the fares. Every other verdict is true of what was sent, as is the row, note or number of people that it names (change.stet, driver.stet). A stop is "Right to the cent" exactly when every answer is right (fairness.stet, wording.stet).
-- Each level moves just as "How mistakes are told apart" says, in terms of the amounts that were owed and answered. So a bad sum does lower the sums, and each skill falls only for a mistake of its own kind. After a mix-up, the sums are proved to stay if a row got a bad sum, and otherwise only to stay or rise (fairness.stet).
-- Someone who only forgets rows, miscounts groups, misremembers an old debt or loses count never gets easier sums, even if the driver's total is out because of it. That covers a total of up to four fares for each row that paid, one that's out by just the old debt, and what their change leaves of all the money, or of the money from the rows that they sent it to. It doesn't cover a group that's taken for five or more (fairness.stet).
-- Recording a stop moves the levels by that stop's marking, and adds it to the latest 40 (logbook.stet).
+- **A wrong amount at a waiting row counts against memory, and that row is never marked as a bad sum.** Memory falls a step unless it's at the bottom. Sending only the old debt's amount never raises the sums, unless a new debt is that amount too (fairness.stet).
+- **Only "Say again?" brings back a finished call,** or shows an old debt among the calls, where it goes first. The stop remembers that you asked (stop.stet).
+  - Sending change sets that row's amount, and taking it back empties that row. The only other thing that either can do is bring on a latecomer who hasn't called yet.
+- **An answer is marked right exactly when it is right:** a row's change when it's what that row is owed, and the driver's total when it's the fares. Every other verdict fits what you sent, and so does the row, note or number of people that it names (change.stet, driver.stet). A stop is "Right to the cent" exactly when every answer is right (fairness.stet, wording.stet).
+- **Each skill steps up or down as "How mistakes are told apart" says,** so it falls only for a mistake of its own kind. One case is left open: after right change went to a wrong row, the sums are proved not to fall, and to stay if a row got a bad sum, but not whether they rise otherwise (fairness.stet).
+- **Forgetting a row, miscounting a group, misremembering a waiting row's amount or losing count never makes the sums easier,** if the driver's total is right or is one of these (fairness.stet):
+  - A whole number of fares, up to four for each row that paid.
+  - The fares, over or under by exactly the old debt.
+  - What your change leaves of all the money, or of the money from the rows that you sent it to. An old debt counts as money from its row.
+- **Each stop is dealt from your two levels.** Its calls are chosen from all that the sums level allows at the trip's fare, and memory sets how many come before any latecomer. An old debt takes the place of one, but never the only one. A trip's fare is one of its starting level's (dealer.stet, trip.stet).
+- **Recording a stop moves the levels by that stop's marks,** and adds it to the latest 40 (logbook.stet).
 
-**Proved of the page,** on Stet's experimental model of its state (app.stet, game.stet):
+So some slips of memory can still be called bad sums, and lower the sums. They include a group that's taken for five or more, a note that's misheard by R10, and a misremembered old debt that you take off the driver's total or send to a row that has just paid.
+
+**Proved of the page,** on Stet's experimental model of it (app.stet, game.stet):
 
 - Starting a trip and driving on both deal from the saved levels, and a trip starts with the saved "Run short of change".
-- `game.drive_on` carries no debt to the next stop unless the page's state says that the review has had its second. Starting and timing that second are only tested.
-- `game.finish_turn` counts no call as heard unless the page's state has it on show, and says that it has had its second. The clock that says so is only tested. Every timed pace is longer than that second (pace.stet).
-- No handler records any marking but that of the current stop, and nothing but recording a stop or changing a setting writes to the browser's storage.
+- A call isn't counted as heard, and "Next stop" doesn't carry a debt on, until the page has noted that it was shown for a second. Timing that second is only tested. Every timed pace is longer than it (pace.stet).
+- Only the current stop's marks are ever recorded. Nothing but recording a stop or changing a setting writes to the browser's storage.
 
 **Checked at run time:** saved levels that are out of range are set aside when they're read.
 
@@ -120,9 +123,9 @@ Under its line about what came forward, the cash-up says how much change you sen
 - That the page really draws the call on show, for its full time and not in a hidden tab. One test pauses, hides and replays at random, and compares the review with the calls that it saw. Others check that each call is in sight and readable, in windows from 320 by 260 up.
 - That no debt is asked about unless its call was on the screen for a second, whatever is pressed and at any pace. One test presses at random moments and times each call. Others check when "Got it" is ready, and that it keeps the focus.
 - That nothing else on the page acts as "Say again?", or draws a finished call again. The same random presses check that.
-- That the review draws the row and the amount that wait, in sight in windows from 320 by 260 up, and that the next stop draws nothing of them unless you ask. Also that the page only changes stops by driving on, and that ending a trip drops the debt.
-- That the cash-up draws the bag's line just under the books that it's counted against, and whole on a phone 360 px wide, even at the largest amounts.
-- That a marked stop reaches the saved levels exactly once.
+- That the review draws the row and the amount that wait, in sight in windows from 320 by 260 up, and that the next stop draws nothing of them unless you ask. Also that the page only changes stops by driving on, that the cash-up comes only after the last stop, and that ending a trip drops the debt.
+- That the cash-up draws the bag's line just under the line about what came forward, and whole on a phone 360 px wide, even at the largest amounts.
+- That a marked stop reaches the saved levels exactly once, and that two steps make a level.
 - The routes themselves: that a higher level has no smaller fares, groups or notes. Also that a level's calls all come up, that nobody pays with a note that they could have kept, that no two rows are owed the same at a route's own fares, that no new debt is an old one's amount or R10 from it, and that change which is R10 out is a bad sum.
 - Whether an unpaid row is called "Forgotten" or "Still waiting" at a stop with a mix-up, whether a total then "follows on", and the cash-up's tally and counts, including that a debt which waited counts once.
 - That the row and the amount that you enter are the ones that get marked.

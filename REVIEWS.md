@@ -21,7 +21,7 @@ One small bug, with the keyboard. I found none in the money, the marks, the leve
 
 README.md names each of these gaps, and each can hurt a player.
 
-1. **Any amount sent to a row that then has to wait is left out of the bag.** The third row was owed R154, and I sent it R9999. The review said "You sent R9999, which is R9845 too much", and that the row must wait. With every other answer right, the cash-up said "You sent back R804, so the bag balances." The ticket adds up what every row held, which would leave the bag R9999 short. The question at the top of README.md is still open.
+1. **Any amount sent to a row that then has to wait is left out of the bag.** The third row was owed R154, and I sent it R9999. The review said "You sent R9999, which is R9845 too much", and that the row must wait. With every other answer right, the cash-up said "You sent back R804, so the bag balances." The ticket counts what every row held, this R9999 included. The question at the top of README.md is still open.
 2. **Misremembering an old debt can still make the sums easier.** Both times the arithmetic was right, and the sums fell a step.
    - The back row had waited for R70, and I sent it R68. I took that off the R135 in fares, and told the driver R67, which was a "Bad sum". A total that's out by the exact debt is "Misremembered".
    - The front seat had waited for R85, and I sent R83 to the second row, which had just paid. That was a "Bad sum" too. The page can't tell this one from wrong subtraction.

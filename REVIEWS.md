@@ -25,3 +25,31 @@ README.md names each of these gaps, and each can hurt a player.
 2. **Misremembering an old debt can still make the sums easier.** Both times the arithmetic was right, and the sums fell a step.
    - The back row had waited for R70, and I sent it R68. I took that off the R135 in fares, and told the driver R67, which was a "Bad sum". A total that's out by the exact debt is "Misremembered".
    - The front seat had waited for R85, and I sent R83 to the second row, which had just paid. That was a "Bad sum" too. The page can't tell this one from wrong subtraction.
+
+## 2027-01-09, a second review, at e412a3b
+
+One small bug, which takes two tabs. I found nothing new that goes wrong in one tab. The code hasn't changed since the review above, so its bug and its two questions still stand.
+
+**What I tried,** on the released page in Chromium unless it says otherwise
+
+- The voice, by recording what the browser is asked to say through a pause, an ended trip, a waiting debt and "Say again?". Also a browser with no voices, and one with no speech at all.
+- Whole trips with no mouse, typing on while a latecomer cuts in, pasting odd text, and mixing the keypad with the keyboard.
+- What lies under the pointer after each button that changes the screen, in 13 sizes of window. Double clicks and taps on "Got it" and "Back to the change" pressed nothing on the next screen.
+- Leaving the page during a call and coming back, a six-second freeze during a call, saved data from before "Run short of change", and high contrast.
+- About 16,000 random presses, keys and resizes, over 109 stops. Nothing crashed or hung, and no review had a call that hadn't been on the screen.
+- Every deal of a separate model of the dealer, at every fare and level. At the levels that one tab can reach in a trip, no two debts are the same or R10 apart.
+- Not tried: how the voice sounds, or whether it finishes a long call at "Rush hour", since this machine has no voice. Nor a screen reader, or any other browser.
+
+### Bug: lowering the sums in a second tab deals debts that are the same, or R10 apart
+
+- **Input:** start a trip at sums level 8 with five open debts, and play its first stop. In a second tab, press "Easier sums" down to level 1. Go back, and press "Next stop". The fare was R38.90. The third row called "One from forty", and I dropped a borrow and sent it R11.10 for R1.10.
+- **Right answer:** "Bad sum", with no step down for memory. README.md says that "no two rows are owed the same, or amounts that are just R10 apart", so that such a slip isn't read as a mix-up.
+- **What it did:** the front seat and the back row both called "One from fifty", and were both owed R11.10. My slip was a "Wrong row", under "Good sums, but memory slipped". Memory fell and the sums rose. On another trip, at R43.70, three rows were owed R6.30.
+- **How likely:** not very. In the model it takes a drop of three levels or more, and README.md says that the rule is tested only at a route's own fares.
+
+### For the owner to decide
+
+Two more slips of memory lower the sums, though the arithmetic is right. Both follow README.md's rules.
+
+1. **Taking R150 for R120 is a "Bad sum".** At R29.50, the back row called "Four from a hundred and fifty". I sent R2, which is right from a hundred and twenty. The review said "You remembered, but a sum slipped", the sums fell and memory rose. It's a "Wrong note" only if another row paid R120 at that stop. From level 6 up, both are dealt, and they differ by one word.
+2. **Two slips of memory in the driver's total make a "Bad sum".** At R23, nine people paid, and the front seat had waited for R154. I forgot a row of one, took the old debt off the other eight fares, and told the driver R184 − R154 = R30. The sums fell a step. Neither slip lowers them alone.

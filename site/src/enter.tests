@@ -47,3 +47,73 @@ test "after a click on the road Enter gives the hint, and on a button it presses
   tab.press("enter")
   expect listen(tab) == calls and tab.count(css(".sent")) == 0
 }
+
+type Answer = no_row | no_change | change | no_total | total
+
+// Gets as far as the Enter that would give this answer. With five debts there's no latecomer.
+fn about_to_give(answer: Answer) -> BrowserTab {
+  tab = start_with(4, 8)
+  _ = listen(tab)
+  press(tab, match answer {
+    :no_row => ["2"]
+    :no_change => ["down", "."]
+    :change => ["down", "2"]
+    :no_total => ["d", "."]
+    :total => ["d", "2"]
+  })
+
+  tab
+}
+
+fn has_given(tab: BrowserTab, answer: Answer) -> Bool {
+  hint = text_of(tab, "#hint")
+  match answer {
+    :no_row => hint == "Pick the row that this goes to." and tab.is_focused(css("#amount"))
+    :no_change | :no_total =>
+      hint == "Type an amount above zero, such as 26 or 26.50." and tab.is_focused(css("#amount"))
+    :change => text_of(tab, ".sent") == "R2"
+      and tab.value("Change") == ""
+      and tab.is_focused("Change")
+      and hint.starts_with("Pick a row and send its change.")
+    :total => text_of(tab, ".result:last-child .explanation").starts_with("You said R2,")
+  }
+}
+
+test "Enter gives the same answer or hint in the field, and after a click on anything but a control" {
+  answer = each(Answer.all)
+  tab = about_to_give(answer)
+  tab.click(css(each("#amount", ".fare", "h1", ".question h2", "#hint", ".standing")))
+  expect not has_given(tab, answer)
+  tab.press(each("enter", "shift+enter"))
+  expect has_given(tab, answer)
+}
+
+// What has come of the player's presses, leaving out whatever depends on the deal.
+fn outcome(tab: BrowserTab) -> (Text, Text, Bool, Bool) {
+  (
+    text_of(tab, ".question h2, .listening h2, #hint, .sent"),
+    if tab.is_visible(css("#amount")) { tab.value(css("#amount")) } else { "" },
+    tab.screen().contains("You said"),
+    tab.stored(:local, "back-row.logbook")?.contains("entries") == true,
+  )
+}
+
+const buttons: List<(Answer, Text)> = [
+  (:change, "back row"), (:change, "7"), (:change, "Send"), (:change, "Say again?"),
+  (:change, "That’s everyone"), (:change, "End trip"), (:total, "Erase"), (:total, "Tell him"),
+  (:total, "I’ve lost count"), (:total, "Back to the change"), (:total, "End trip"),
+]
+
+fn after_a_click(answer: Answer, button: Str) -> (Text, Text, Bool, Bool) {
+  tab = about_to_give(answer)
+  tab.click(button)
+  outcome(tab)
+}
+
+test "Enter on a button does what a click on it does, and nothing else" {
+  (answer, button) = each(buttons)
+  clicked = after_a_click(answer, button)
+  tab = about_to_give(answer)
+  tab.press_in(button, "enter")
+  expect outcome(tab) == clicked
+}

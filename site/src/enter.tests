@@ -1,5 +1,5 @@
 // What Enter does at the two questions, wherever the focus is.
-import test_tabs { BrowserTab, css }
+import test_tabs { BrowserTab, css, wait }
 import ./player { fares_in, listen, send, start_with, text_of, typed, written }
 
 with test_tabs
@@ -24,8 +24,8 @@ test "after a click on the road, Enter sends the change and tells the driver" {
   type_cents(tab, first.change())
   click_the_road(tab)
   tab.press("enter")
-  expect tab.is_visible("Take back {written(first.change())} from the {first.row}")
   late = listen(tab)
+  expect tab.is_visible("Take back {written(first.change())} from the {first.row}")
   expect tab.value("Change") == ""
   for call in [second] + late { send(tab, call.row, call.change()) }
   tab.press("d")
@@ -53,7 +53,7 @@ type Answer = no_row | no_change | change | no_total | total
 // Gets as far as the Enter that would give this answer. With five debts there's no latecomer.
 fn about_to_give(answer: Answer) -> BrowserTab {
   tab = start_with(4, 8)
-  _ = listen(tab)
+  wait(30s)
   press(tab, match answer {
     :no_row => ["2"]
     :no_change => ["down", "."]
@@ -82,7 +82,8 @@ fn has_given(tab: BrowserTab, answer: Answer) -> Bool {
 test "Enter gives the same answer or hint in the field, and after a click on anything but a control" {
   answer = each(Answer.all)
   tab = about_to_give(answer)
-  tab.click(css(each("#amount", ".fare", "h1", ".question h2", "#hint", ".standing")))
+  place = css(each("#amount", ".fare", "h1", ".question h2", "#hint", ".standing"))
+  if not tab.is_focused(place) { tab.click(place) }
   expect not has_given(tab, answer)
   tab.press(each("enter", "shift+enter"))
   expect has_given(tab, answer)
@@ -116,4 +117,28 @@ test "Enter on a button does what a click on it does, and nothing else" {
   tab = about_to_give(answer)
   tab.press_in(button, "enter")
   expect outcome(tab) == clicked
+}
+
+test "Enter sends after a click on a panel that's short enough to scroll" {
+  set_time_limit(2m)
+  tab = about_to_give(:change)
+  tab.resize(667, 260)
+  tab.click(css(".question h2"))
+  expect tab.bounding_box(css(".question")).height > tab.bounding_box(css(".panel")).height
+  tab.press("enter")
+  expect has_given(tab, :change)
+}
+
+test "an Enter from the road that brings on a latecomer or the review presses nothing there" {
+  tab = start_with(0, 2)
+  _ = listen(tab)
+  press(tab, ["down", "2"])
+  click_the_road(tab)
+  tab.press("enter")
+  expect tab.is_focused("Pause") and listen(tab).size == 1
+  press(tab, ["d", "2"])
+  click_the_road(tab)
+  tab.press("enter")
+  wait(2s)
+  expect tab.is_focused("Next stop")
 }

@@ -58,6 +58,9 @@ pub fn press_key(event: KeyEvent) {
     "ArrowUp" if stage is :giving_change => answer.move_row(-1)
     "ArrowDown" if stage is :giving_change => answer.move_row(1)
     "d" | "D" if stage is :giving_change => answer.finish_change()
+    // The field and the buttons each have an Enter of their own.
+    "Enter" if event.target_is_self =>
+      if stage is :giving_change { answer.send_change() } else { answer.tell_driver() }
     _ if event.in_text_field => return
     "Backspace" => answer.erase_last()
     key if key is "." | "," or key.parse_digits(10) is not none => answer.add_to_draft(key)
@@ -65,5 +68,6 @@ pub fn press_key(event: KeyEvent) {
   }
 
   event.prevent_default()
-  focus_amount()
+  // Enter may have brought on a latecomer or the review.
+  if game.trip?.stop.stage is some(:giving_change | :paying_driver) { focus_amount() }
 }

@@ -19,7 +19,7 @@ A trip is four stops at one fare. At each stop:
 2. **Send back the change.** Pick a row, type its change, and send it. Sometimes a latecomer cuts in, but never from a row that already holds change. Until you've answered the driver, you can replace an amount or take it back. With a keyboard, ↑ and ↓ pick the row, Enter sends, and D finishes.
 3. **Tell the driver** what he should hold from this stop, and read what went wrong.
 
-At both questions, Enter does what it does in the amount's field even after a click on the road. On a button that has the focus, it presses just that button.
+At both questions, Enter does what it does in the amount's field even after a click on the road. On a button that has the focus, it presses just that button. Holding it down counts as one press.
 
 On the first screen you can set either level, choose the pace, have the calls said aloud, and run short of change. The browser keeps those settings and your last 40 stops. A reload ends the trip. The places are real, and the fares are made up.
 

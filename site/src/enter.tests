@@ -142,3 +142,28 @@ test "an Enter from the road that brings on a latecomer or the review presses no
   wait(2s)
   expect tab.is_focused("Next stop")
 }
+
+fn hold_enter(tab: BrowserTab) {
+  tab.key_down("enter")
+  for _ in 0..3 {
+    wait(700ms)
+    tab.key_repeat("enter")
+  }
+
+  tab.key_up("enter")
+}
+
+test "an Enter that's held down tells the driver, and doesn't go on to skip the review" {
+  tab = about_to_give(:total)
+  if each(false, true) { click_the_road(tab) }
+  hold_enter(tab)
+  expect has_given(tab, :total)
+}
+
+test "an Enter that's still held after a click on the road doesn't send again" {
+  tab = about_to_give(:change)
+  tab.key_down("enter")
+  click_the_road(tab)
+  tab.key_repeat("enter")
+  expect text_of(tab, ".sent") == "R2" and not tab.is_visible("Pick the row that this goes to.")
+}

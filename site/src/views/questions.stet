@@ -58,8 +58,8 @@ pub fn press_key(event: KeyEvent) {
     "ArrowUp" if stage is :giving_change => answer.move_row(-1)
     "ArrowDown" if stage is :giving_change => answer.move_row(1)
     "d" | "D" if stage is :giving_change => answer.finish_change()
-    // The field and the buttons each have an Enter of their own.
-    "Enter" if event.target_is_self =>
+    // The field and the buttons each have an Enter of their own, which doesn't repeat either.
+    "Enter" if event.target_is_self and not event.repeat =>
       if stage is :giving_change { answer.send_change() } else { answer.tell_driver() }
     _ if event.in_text_field => return
     "Backspace" => answer.erase_last()

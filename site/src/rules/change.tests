@@ -54,6 +54,33 @@ test "unusual money is only a wrong note if someone handed it forward" {
   expect judge([back_call, seventy], sent, :back) == :wrong_note(:seventy)
 }
 
+test "a hundred and fifty that's taken for a hundred and twenty is a wrong note" {
+  calls: List<Call> = [
+    Call { row: :third, people: 2, fare: 2750, tender: :hundred },
+    Call { row: :back, people: 4, fare: 2750, tender: :hundred_and_fifty },
+  ]
+  expect judge(calls, sent_in_rands([(:back, 10)]), :back) == :wrong_note(:hundred_and_twenty)
+  expect judge(calls, sent_in_rands([(:back, each(20, 30, 50))]), :back) == :bad_sum
+}
+
+test "so is the other way round, but not at a row that paid neither" {
+  calls: List<Call> = [
+    Call { row: :back, people: 4, fare: 2850, tender: :hundred_and_twenty },
+    Call { row: :third, people: 2, fare: 2850, tender: :two_hundred },
+  ]
+  sent = sent_in_rands([(:back, 36), (:third, 93)])
+  expect judge(calls, sent, :back) == :wrong_note(:hundred_and_fifty)
+  expect judge(calls, sent, :third) == :bad_sum
+}
+
+test "another row's change and a miscount both come before that wrong note" {
+  paid = Call { row: :back, people: 4, fare: 2750, tender: :hundred_and_fifty }
+  other = Call { row: :third, people: 2, fare: 3000, tender: :seventy }
+  expect judge([paid, other], sent_in_rands([(:back, 10)]), :back) == :wrong_row(:third)
+  two = Call { ..paid, people: 2, fare: 1500 }
+  expect judge([two], sent_in_rands([(:back, 90)]), :back) == :miscounted(4)
+}
+
 test "a row that gets nothing is forgotten" { expect verdict(:first, [(:back, 64)]) == :forgotten }
 
 test "change that goes astray is traced from both ends" {

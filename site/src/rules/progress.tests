@@ -25,6 +25,15 @@ test "a forgotten row, a miscount, a wrong note or a lost count lowers only the 
   expect moves([(:back, 64), (:first, 26)], total: none) == (1, -1)
 }
 
+test "taking a hundred and fifty for a hundred and twenty lowers only the memory" {
+  calls: List<Call> = [
+    Call { row: :third, people: 2, fare: 2750, tender: :hundred },
+    Call { row: :back, people: 4, fare: 2750, tender: :hundred_and_fifty },
+  ]
+  marking = mark(calls, sent_in_rands([(:third, 45), (:back, 10)]), 16_500)
+  expect middling.after(marking) == Progress { sums: 7, memory: 3 }
+}
+
 test "both fall when there's a mistake of each kind" { expect moves([(:back, 63)]) == (-1, -1) }
 
 test "the right change at the wrong row never lowers the sums, even beside a bad sum" {

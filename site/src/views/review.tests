@@ -49,6 +49,27 @@ test "change for the wrong number of people is called a miscount" {
   expect faults(tab) == ["Miscounted group"] and tab.is_visible("Good sums, but memory slipped")
 }
 
+test "a misheard hundred and fifty is called a wrong note, and costs memory and not the sums" {
+  tab = player.start_with(10, 9)
+  var calls = listen(tab)
+
+  // It's the only such money at the stop, so that no other row's can explain the slip.
+  while calls.filter(call => call.words.contains(" and ")).map(call => call.handed) != [15_000] {
+    for button in ["End trip", "Start a trip"] { tab.click(button) }
+    calls = listen(tab)
+  }
+
+  for call in calls { player.send(tab, call.row, call.change()) }
+  misheard = 12_000 - 4 * calls[0].fare
+  player.send(tab, "back row", misheard)
+  tab.click("That’s everyone")
+  player.tell_driver(tab, fares_in(calls))
+  expect faults(tab) == ["Wrong note"]
+  expect text_of(tab, ".result.tone-memory .explanation")
+    == "You sent {written(misheard)}, which would be right from a hundred and twenty."
+  expect text_of(tab, ".move") == "▲ Up a step | ▼ Down a step"
+}
+
 test "a row that gets nothing is called forgotten" {
   tab = start()
   calls = play_stop(tab, _ => none)

@@ -59,8 +59,11 @@ pub fn press_key(event: KeyEvent) {
     "ArrowDown" if stage is :giving_change => answer.move_row(1)
     "d" | "D" if stage is :giving_change => answer.finish_change()
     // The field and the buttons each have an Enter of their own, which doesn't repeat either.
-    "Enter" if event.target_is_self and not event.repeat =>
-      if stage is :giving_change { answer.send_change() } else { answer.tell_driver() }
+    "Enter" if event.target_is_self and not event.repeat => if stage is :giving_change {
+      answer.send_change()
+    } else {
+      answer.tell_driver()
+    }
     _ if event.in_text_field => return
     "Backspace" => answer.erase_last()
     key if key is "." | "," or key.parse_digits(10) is not none => answer.add_to_draft(key)
@@ -68,6 +71,7 @@ pub fn press_key(event: KeyEvent) {
   }
 
   event.prevent_default()
+
   // Enter may have brought on a latecomer or the review.
   if game.trip?.stop.stage is some(:giving_change | :paying_driver) { focus_amount() }
 }

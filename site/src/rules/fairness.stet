@@ -184,6 +184,35 @@ pub proof fn wrong_old_debt_is_a_memory_mistake(
   }
 }
 
+// The amount is this group's change, with a hundred and twenty taken for a hundred and fifty or
+// the other way round.
+spec fn is_for_misheard_money(call: Call, amount: Int) -> Bool {
+  (call.tender.cents == 15_000 and amount == 12_000 - call.people * call.fare)
+    or (call.tender.cents == 12_000 and amount == 15_000 - call.people * call.fare)
+}
+
+// Whatever else was paid or answered, that slip counts against memory, and its row is never marked
+// as a bad sum.
+pub proof fn misheard_money_is_a_memory_mistake(
+  before: Progress,
+  calls: [Call],
+  old_debt: Debt?,
+  sent: Sent,
+  total: Amount?,
+  was_repeated: Bool,
+  row: Row,
+) {
+  require call_from(calls, row) is some(call)
+    and sent.get(row) is some(amount)
+    and is_for_misheard_money(call, amount)
+
+  spec marking = mark(calls, sent, total, was_repeated: was_repeated, old_debt: old_debt)
+  claim before.after(marking).memory == max(before.memory - 1, 0)
+  claim every marked in marking.marks {
+    if marked.row == row { change.mistake_in(marked.verdict)?.skill == :memory }
+  }
+}
+
 // Someone who sends nothing but the old debt has worked no sum, wherever it goes.
 pub proof fn recalling_is_not_a_sum(
   before: Progress,
@@ -200,8 +229,9 @@ pub proof fn recalling_is_not_a_sum(
   claim before.after(marking).sums <= before.sums
 }
 
-// Someone who only forgets rows, miscounts groups, misremembers an old debt or loses count is never
-// given easier sums, even when those slips carry on into the driver's total.
+// Someone who only forgets rows, miscounts groups, mixes up R120 and R150, misremembers an old debt
+// or loses count is never given easier sums, even when those slips carry on into the driver's
+// total.
 pub proof fn forgetting_is_not_a_bad_sum(
   before: Progress,
   calls: [Call],
@@ -213,7 +243,8 @@ pub proof fn forgetting_is_not_a_bad_sum(
 ) {
   require every row, amount in sent {
     if call_from(calls, row) is some(call) {
-      any people in 1..=4 { amount == call.tender.cents - people * call.fare }
+      (any people in 1..=4 { amount == call.tender.cents - people * call.fare })
+        or is_for_misheard_money(call, amount)
     }
   }
 

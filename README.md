@@ -37,6 +37,7 @@ An answer gets the first of these that fits.
 | Another row's change, or money when it never paid | Wrong row | Memory |
 | The right change for another number of people, from one to four | Miscounted group | Memory |
 | The right change from a single banknote or another row's money, more than R10 from what was paid | Wrong note | Memory |
+| The right change from R150 at a row that paid R120, or from R120 at one that paid R150 | Wrong note | Memory |
 | Anything else | Bad sum | Sums |
 
 Unless the amount also fits an earlier line of that table, these are bad sums:
@@ -46,7 +47,7 @@ Unless the amount also fits an earlier line of that table, these are bad sums:
 
 A wrong total for the driver costs nothing more if it follows from the change that you sent: it's what that leaves of all the money, or of the money from the rows that you didn't forget. Otherwise it's a miscount if it's a whole number of fares, and a bad sum if it isn't. That number can be up to 15, or four for each row that paid if that's more. "I've lost count" counts against memory.
 
-The page only sees your answer, so a bad sum that happens to equal another row's change is read as a wrong row, and a wild guess is read as a bad sum. To keep that rare, no two rows are owed the same, or amounts that are just R10 apart.
+The page only sees your answer, so a bad sum that happens to equal another row's change is read as a wrong row, and a wild guess is read as a bad sum. To keep that rare, no two rows are owed the same, or amounts that are just R10 apart. Likewise, a subtraction that's out by just the R30 between R120 and R150 is read as a wrong note: R30 too much at a row that paid R120, or R30 too little at one that paid R150.
 
 **Sums** has eight levels, which set the fare, the size of the groups and the notes. The fare changes only between trips. **Memory** has five, and is the number of debts that are open at once. A level is two steps. After each stop, a skill goes down a step if there was a mistake of its kind, and otherwise up. There are three exceptions:
 
@@ -99,18 +100,19 @@ Under its line about what came forward, the cash-up says how much change you sen
 - **A debt that waits is asked about exactly once more, at the next stop, for the same row and amount.** Nobody is told to wait at the last stop, so none is left after it (trip.stet, stop.stet).
   - Who waits is just as "Running short of change" says, and nobody does with the switch off (debt.stet, trip.stet).
 - **A wrong amount at a waiting row counts against memory, and that row is never marked as a bad sum.** Memory falls a step unless it's at the bottom. Sending only the old debt's amount never raises the sums, unless a new debt is that amount too (fairness.stet).
+- **Taking R120 for R150, or R150 for R120, in a row's change counts against memory, and that row is never marked as a bad sum,** whatever else was paid or answered. Memory falls a step unless it's at the bottom (fairness.stet).
 - **Only "Say again?" brings back a finished call,** or shows an old debt among the calls, where it goes first. The stop remembers that you asked (stop.stet).
   - Sending change sets that row's amount, and taking it back empties that row. The only other thing that either can do is bring on a latecomer who hasn't called yet.
 - **An answer is marked right exactly when it is right:** a row's change when it's what that row is owed, and the driver's total when it's the fares. Every other verdict fits what you sent, and so does the row, note or number of people that it names (change.stet, driver.stet). A stop is "Right to the cent" exactly when every answer is right (fairness.stet, wording.stet).
 - **Each skill steps up or down as "How mistakes are told apart" says,** so it falls only for a mistake of its own kind. One case is left open: after right change went to a wrong row, the sums are proved not to fall, and to stay if a row got a bad sum, but not whether they rise otherwise (fairness.stet).
-- **Forgetting a row, miscounting a group, misremembering a waiting row's amount or losing count never makes the sums easier,** if the driver's total is right or is one of these (fairness.stet):
+- **Forgetting a row, miscounting a group, mixing up R120 and R150 in a row's change, misremembering a waiting row's amount or losing count never makes the sums easier,** if the driver's total is right or is one of these (fairness.stet):
   - A whole number of fares, up to four for each row that paid.
   - The fares, over or under by exactly the old debt.
   - What your change leaves of all the money, or of the money from the rows that you sent it to. An old debt counts as money from its row.
 - **Each stop is dealt from your two levels.** Its calls are chosen from all that the sums level allows at the trip's fare, and memory sets how many come before any latecomer. An old debt takes the place of one, but never the only one. A trip's fare is one of its starting level's (dealer.stet, trip.stet).
 - **Recording a stop moves the levels by that stop's marks,** and adds it to the latest 40 (logbook.stet).
 
-So some slips of memory can still be called bad sums, and lower the sums. They include a group that's taken for five or more, a note that's misheard by R10, and a misremembered old debt that you take off the driver's total or send to a row that has just paid.
+So some slips of memory can still be called bad sums, and lower the sums. They include a group that's taken for five or more, a note that's misheard by R10, a driver's total that's out by a misremembered old debt or by an old debt and a forgotten row together, and a misremembered old debt that you send to a row that has just paid.
 
 **Proved of the page,** on Stet's experimental model of it (app.stet, game.stet):
 

@@ -81,11 +81,13 @@ spec fn is_true_of(verdict: Verdict, calls: [Call], old_debt: Debt?, sent: Sent,
   }
 }
 
-// Whether the amount is this group's change from one banknote, or from the money of another row,
-// that is more than R10 away from what they did hand forward.
+// Whether the amount is this group's change from money that is more than R10 away from what they
+// did hand forward: one banknote, the money of another row, or the other of R120 and R150.
 pub spec fn is_from_another_note(calls: [Call], call: Call, amount: Int) -> Bool {
   money = amount + call.people * call.fare
-  (money is 2000 | 5000 | 10_000 | 20_000 or any other in calls { other.tender.cents == money })
+  (money is 2000 | 5000 | 10_000 | 20_000
+      or (any other in calls { other.tender.cents == money })
+      or (money is 12_000 | 15_000 and call.tender.cents is 12_000 | 15_000))
     and (money > call.tender.cents + 1000 or money < call.tender.cents - 1000)
 }
 
@@ -169,10 +171,13 @@ fn misheard(calls: [Call], call: Call, amount: Amount) -> Verdict? {
   if could_confuse(calls, call, assumed) { :wrong_note(assumed) } else { none }
 }
 
-// People mix up one banknote with another, or with the money from another row. But an answer that's
-// out by just R10 is far more likely to be a dropped borrow, which is a bad sum.
+// People mix up one banknote with another, with the money from another row, or with money that
+// sounds like it. But an answer that's out by just R10 is far more likely to be a dropped borrow,
+// which is a bad sum.
 fn could_confuse(calls: [Call], call: Call, assumed: Tender) -> Bool {
   is_one_note = assumed is :twenty | :fifty | :hundred | :two_hundred
-  is_familiar = is_one_note or calls.any(other => other.tender == assumed)
+  sounds_alike = (call.tender, assumed) is (:hundred_and_twenty, :hundred_and_fifty)
+    | (:hundred_and_fifty, :hundred_and_twenty)
+  is_familiar = is_one_note or sounds_alike or calls.any(other => other.tender == assumed)
   is_familiar and (assumed.cents - call.handed()).abs() > 1000
 }

@@ -132,4 +132,22 @@ test "whatever another tab does to the levels, a review says what its own stop d
   expect text_of(tab, ".move") == moves
 }
 
+test "sums that are lowered in another tab are shown, but the trip deals from two levels down" {
+  tab = start_with(14, 8)
+  fare = play_stop(tab, rightly)[0].fare
+  other = open_tab("/")
+  for _ in 0..7 { other.click("Easier sums") }
+  tab.click("Next stop")
+  expect text_of(tab, ".level") == "level 1 | 5 open debts"
+  calls = play_stop(tab, rightly)
+  expect calls.size == 5 and calls.all(call => call.fare == fare and call.handed >= 5000)
+  for at, call in calls {
+    expect calls[..at].all(earlier => (earlier.change() - call.change()).abs() is not 0 | 1000)
+  }
+
+  expect steps(tab) == (1, 9)
+  for button in ["End trip", "Start a trip"] { tab.click(button) }
+  expect text_of(tab, ".fare strong") is "R11" | "R12" | "R15"
+}
+
 test "saved levels that make no sense are set aside" { expect steps(start_with(99, -1)) == (0, 2) }

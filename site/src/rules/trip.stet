@@ -78,6 +78,9 @@ pub fn Trip.drive_on(edit self, progress: Progress) {
   claim @runs_short == old @runs_short
   claim if debts_follow_on(old @earlier + [old @stop]) { debts_follow_on(@earlier + [@stop]) }
   claim before deal(_, dealt_for, _) { dealt_for == progress }
+  claim before deal(_, dealt_for, _) {
+    dealt_for.sums_level() >= (old @started_at).sums_level() - 2
+  }
 
   if @stop.stage is not :marked(_) or @is_at_last_stop() { return }
   waiting = @waiting()

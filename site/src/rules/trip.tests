@@ -32,6 +32,27 @@ test "each stop follows the levels, at one fare, and there are only four" (seed:
   expect trip.books().handed == trip.markings().sum(marking => marking.books.handed)
 }
 
+// Another tab can set the levels to anything between one stop and the next.
+test "whatever levels a trip is given, no two debts at a stop are the same or R10 apart" (
+  seed: Int,
+  start: Progress,
+  later: [Progress; 3],
+  runs_short: Bool,
+) {
+  var trip = Trip(seed, start, runs_short: runs_short)
+  for progress in later {
+    forget_everyone(edit trip)
+    trip.drive_on(progress)
+    script = trip.stop.script
+    var amounts = script.turns.map(turn => turn.call.change())
+    if script.latecomer is some(turn) { amounts.push(turn.call.change()) }
+    if script.old_debt is some(debt) { amounts.push(debt.cents) }
+    for at, amount in amounts {
+      expect amounts[..at].all(other => (other - amount).abs() is not 0 | 1000)
+    }
+  }
+}
+
 const front_call = Call { row: :front, people: 1, fare: 1200, tender: :twenty }
 const second_call = Call { row: :second, people: 2, fare: 1200, tender: :fifty }
 const three_calls: List<Call> = [front_call, second_call, back_call]

@@ -55,6 +55,8 @@ The page only sees your answer, so a bad sum that happens to equal another row's
 - The sums don't go up unless some group's change was worked out right.
 - Memory doesn't go up if you pressed "Say again?".
 
+A trip never deals from a sums level more than two below the one that it began at, which is as far as its own stops can take it. If another tab puts the saved level lower, the trip deals from that floor. The saved level is still the one that's shown, moves with the marks, goes in the history and starts the next trip.
+
 ## Running short of change
 
 With "Run short of change" on, a big debt is carried through the next stop's calls. The switch starts off, and a trip keeps the setting that it began with.
@@ -109,14 +111,14 @@ Under its line about what came forward, the cash-up says how much change you sen
   - A whole number of fares, up to four for each row that paid.
   - The fares, over or under by exactly the old debt.
   - What your change leaves of all the money, or of the money from the rows that you sent it to. An old debt counts as money from its row.
-- **Each stop is dealt from your two levels.** Its calls are chosen from all that the sums level allows at the trip's fare, and memory sets how many come before any latecomer. An old debt takes the place of one, but never the only one. A trip's fare is one of its starting level's (dealer.stet, trip.stet).
+- **Each stop is dealt from your two levels, except that the sums are never more than two levels below where the trip began.** Its calls are chosen from all that the sums level allows at the trip's fare, and memory sets how many come before any latecomer. An old debt takes the place of one, but never the only one. A trip's fare is one of its starting level's (dealer.stet, trip.stet).
 - **Recording a stop moves the levels by that stop's marks,** and adds it to the latest 40 (logbook.stet).
 
 So some slips of memory can still be called bad sums, and lower the sums. They include a group that's taken for five or more, a note that's misheard by R10, a driver's total that's out by a misremembered old debt or by an old debt and a forgotten row together, and a misremembered old debt that you send to a row that has just paid.
 
 **Proved of the page,** on Stet's experimental model of it (app.stet, game.stet):
 
-- Starting a trip and driving on both deal from the saved levels, and a trip starts with the saved "Run short of change".
+- Starting a trip and driving on both deal from the saved levels, apart from that floor, and a trip starts with the saved "Run short of change".
 - A call isn't counted as heard, and "Next stop" doesn't carry a debt on, until the page has noted that it was shown for a second. Timing that second is only tested. Every timed pace is longer than it (pace.stet).
 - Only the current stop's marks are ever recorded. Nothing but recording a stop or changing a setting writes to the browser's storage.
 

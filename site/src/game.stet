@@ -100,7 +100,7 @@ pub fn drive_on() {
   claim if old @trip is some(was) and was.stop.stage is :marked(_) and not was.is_at_last_stop() {
     if was.waiting() is none or old @has_shown_who_waits {
       @trip is some(now)
-        and now.stop.script.is_dealt_for(old saved.progress, was.fare)
+        and now.stop.script.is_dealt_for(was.levels_to_deal(old saved.progress), was.fare)
         and now.stop.script.old_debt == was.waiting()
     } else {
       identical(@trip, old @trip)

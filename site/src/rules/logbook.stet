@@ -6,7 +6,7 @@ import ./progress { Progress }
 
 pub const stops_remembered = 40
 
-// The mistakes at one stop, and the levels that it was played at.
+// The mistakes at one stop, and the saved levels when it was played.
 pub data Entry { played_at: Progress, mistakes: List<Mistake> }
 pub Entry is Json
 

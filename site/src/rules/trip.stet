@@ -12,6 +12,10 @@ import ./progress { Progress }
 import ./routes { Route, route_at, stops_per_trip }
 import ./stop { Stop }
 
+// A trip's own stops can take the sums down three steps before the last is dealt, which is at most
+// this many levels. Any lower, and there can be too few calls at its fare to keep the debts apart.
+const most_levels_down = 2
+
 pub type Trip {
   pub readonly route: Route,
   pub readonly fare: Fare,
@@ -63,11 +67,20 @@ pub fn Trip.waiting(self) -> Debt? {
   debt_to_wait(@stop.script.turns.map(turn => turn.call))
 }
 
-// The next stop is dealt from the levels as they now stand, but the fare stays the same.
+// The levels as they now stand, unless another tab has put the sums below this trip's floor.
+pub fn Trip.levels_to_deal(self, progress: Progress) -> Progress {
+  claim result.sums_level() == max(progress.sums_level(), @started_at.sums_level() - 2)
+  claim result.memory == progress.memory
+
+  floor = @started_at.sums_level() - most_levels_down
+  if progress.sums_level() < floor { progress.with_level(:sums, floor) } else { progress }
+}
+
+// The levels can move between stops, but the fare stays the same.
 pub fn Trip.drive_on(edit self, progress: Progress) {
   claim if old @stop.stage is :marked(_) and old @earlier.size < stops_per_trip - 1 {
     identical(@earlier, old @earlier + [old @stop])
-      and @stop.script.is_dealt_for(progress, @fare)
+      and @stop.script.is_dealt_for(@levels_to_deal(progress), @fare)
       and @stop.script.old_debt == (old self).waiting()
       and @stop.earshot.heard.is_empty()
   } else {
@@ -77,14 +90,15 @@ pub fn Trip.drive_on(edit self, progress: Progress) {
   claim @fare == old @fare and @route == old @route and @started_at == old @started_at
   claim @runs_short == old @runs_short
   claim if debts_follow_on(old @earlier + [old @stop]) { debts_follow_on(@earlier + [@stop]) }
-  claim before deal(_, dealt_for, _) { dealt_for == progress }
+  claim before deal(_, dealt_for, _) { dealt_for == (old self).levels_to_deal(progress) }
   claim before deal(_, dealt_for, _) {
     dealt_for.sums_level() >= (old @started_at).sums_level() - 2
   }
 
   if @stop.stage is not :marked(_) or @is_at_last_stop() { return }
   waiting = @waiting()
-  next = Stop(deal(edit @rng, progress, @fare, old_debt: waiting))
+  levels = @levels_to_deal(progress)
+  next = Stop(deal(edit @rng, levels, @fare, old_debt: waiting))
   @earlier.push(replace(edit @stop, next))
 }
 

@@ -32,6 +32,22 @@ test "each stop follows the levels, at one fare, and there are only four" (seed:
   expect trip.books().handed == trip.markings().sum(marking => marking.books.handed)
 }
 
+test "a trip that began at level 8 deals as level 6 does, however far the sums are lowered" (
+  seed: Int,
+) {
+  var lowered = Trip(seed, Progress { sums: each(14, 15), memory: 8 })
+  forget_everyone(edit lowered)
+  var at_six = copy lowered
+  lowered.drive_on(Progress { sums: each(0, 9), memory: 8 })
+  at_six.drive_on(Progress { sums: 10, memory: 8 })
+  expect lowered.stop.script == at_six.stop.script
+}
+
+test "a trip's own stops never take the sums below its floor" (start: Progress) {
+  fallen = Progress { ..start, sums: max(start.sums - (stops_per_trip - 1), 0) }
+  expect Trip(1, start).levels_to_deal(fallen) == fallen
+}
+
 // Another tab can set the levels to anything between one stop and the next.
 test "whatever levels a trip is given, no two debts at a stop are the same or R10 apart" (
   seed: Int,

@@ -112,6 +112,7 @@ Under its line about what came forward, the cash-up says how much change you sen
   - The fares, over or under by exactly the old debt.
   - What your change leaves of all the money, or of the money from the rows that you sent it to. An old debt counts as money from its row.
 - **Each stop is dealt from your two levels, except that the sums are never more than two levels below where the trip began.** Its calls are chosen from all that the sums level allows at the trip's fare, and memory sets how many come before any latecomer. An old debt takes the place of one, but never the only one. A trip's fare is one of its starting level's (dealer.stet, trip.stet).
+- **A call is chosen so that its change isn't the same as an earlier debt at that stop, or R10 from it, whenever its row has such a call** (dealer.stet). That it always has one, and that the dealer passes on all the earlier debts, are only tested.
 - **Recording a stop moves the levels by that stop's marks,** and adds it to the latest 40 (logbook.stet).
 
 So some slips of memory can still be called bad sums, and lower the sums. They include a group that's taken for five or more, a note that's misheard by R10, a driver's total that's out by a misremembered old debt or by an old debt and a forgotten row together, and a misremembered old debt that you send to a row that has just paid.
@@ -132,7 +133,8 @@ So some slips of memory can still be called bad sums, and lower the sums. They i
 - That the review draws the row and the amount that wait, in sight in windows from 320 by 260 up, and that the next stop draws nothing of them unless you ask. Also that the page only changes stops by driving on, that the cash-up comes only after the last stop, and that ending a trip drops the debt.
 - That the cash-up draws the bag's line just under the line about what came forward, and whole on a phone 360 px wide, even at the largest amounts.
 - That a marked stop reaches the saved levels exactly once, and that two steps make a level.
-- The routes themselves: that a higher level has no smaller fares, groups or notes. Also that a level's calls all come up, that nobody pays with a note that they could have kept, that no two rows are owed the same at a route's own fares, that no new debt is an old one's amount or R10 from it, and that change which is R10 out is a bad sum.
+- The routes themselves: that a higher level has no smaller fares, groups or notes. Also that a level's calls all come up, that nobody pays with a note that they could have kept, and that change which is R10 out is a bad sum.
+- That no two debts at a stop are the same or R10 apart, counting an old one, whatever another tab does to the levels. One test deals whole trips from random levels. Another goes through every fare and every level that a trip can deal from, and checks that no debts can leave a row without a call that's apart from them.
 - Whether an unpaid row is called "Forgotten" or "Still waiting" at a stop with a mix-up, whether a total then "follows on", and the cash-up's tally and counts, including that a debt which waited counts once.
 - That the row and the amount that you enter are the ones that get marked.
 - Reading and writing amounts, and the rest of the wording, including the words of a call.

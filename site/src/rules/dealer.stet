@@ -142,11 +142,20 @@ fn needs_every_note(call: Call) -> Bool {
   call.tender.notes().all(note => call.change() < note * 100)
 }
 
+// Whether this call's change is neither the same as any of these debts, nor R10 from one.
+spec fn is_apart(call: Call, others: [Call], old_debt: Debt?) -> Bool {
+  (every other in others { other.change() - call.change() is not -1000 | 0 | 1000 })
+    and (if old_debt is some(debt) { debt.cents - call.change() is not -1000 | 0 | 1000 })
+}
+
 // Two rows that are owed the same would hide a mix-up. With two that are owed R10 apart, a dropped
 // borrow looks like a mix-up, and with two that paid with the same money, a miscount can. So each
 // is avoided whenever it can be, in that order.
 fn choose_call(edit rng: Rng, possible: [Call], others: [Call], old_debt: Debt?) -> Call {
   claim possible.has(result)
+  claim if any call in possible { is_apart(call, others, old_debt) } {
+    is_apart(result, others, old_debt)
+  }
 
   distinct = possible.filter(
     call => find_debt(others, old_debt, debt => debt.cents == call.change()) is none

@@ -1,6 +1,7 @@
 import ./change { judge }
 import ./money { Amount }
 import ./progress { SumsLevel }
+import ./trip { Trip }
 
 fn all_calls(script: Script) -> List<Call> {
   var calls = script.turns.map(turn => turn.call)
@@ -144,6 +145,31 @@ test "at any stop of any trip, no two debts are the same or R10 apart, counting 
       for at, amount in amounts {
         expect amounts[..at].all(other => (other - amount).abs() is not 0 | 1000)
       }
+    }
+  }
+}
+
+// The fewest debts, of any amounts, that leave none of these calls clear of them all. The most that
+// one can do is rule out the smallest change that's left, and those R10 and R20 above it.
+fn fewest_debts_to_rule_out(calls: [Call]) -> Int {
+  var left = calls.map(call => call.change()), debts = 0
+  while left.min() is some(smallest) {
+    left = left.filter(cents => cents - smallest is not 0 | 1000 | 2000)
+    debts += 1
+  }
+
+  debts
+}
+
+// This covers every deal, where the tests above draw some. The front seat chooses first, so only an
+// old debt can come before it.
+test "at every fare and any saved level, each row has a call that's apart from the other debts" {
+  trip = Trip(1, Progress {}.with_level(:sums, each(1..=8)))
+  levels = trip.levels_to_deal(Progress {}.with_level(:sums, each(1..=8)))
+  for fare in trip.route.fares {
+    for row in Row.all {
+      calls = possible_calls(route_at(levels.sums_level()), fare, row)
+      expect fewest_debts_to_rule_out(calls) > if row == :front { 1 } else { Row.all.size - 1 }
     }
   }
 }

@@ -45,6 +45,11 @@ pub fn leave_a_debt(tab: BrowserTab) -> Heard {
   owed
 }
 
+fn notice_for(owed: Heard) -> Text {
+  "You’ve run short. The {owed.row} must wait for {written(owed.change())} until the next stop. "
+    + "Anything you sent it stays in the bag."
+}
+
 fn result_for(tab: BrowserTab, row: Str) -> Text {
   tab.texts(css(".result"))
     .filter_map(text => if text.lower_ascii().starts_with(row) {
@@ -119,6 +124,15 @@ test "a row waits for its right change, whatever it was sent" {
   give_up(tab)
   expect result_for(tab, owed.row).contains("Bad sum")
   expect text_of(tab, lane_of(owed.row)) == "You owe me {written(owed.change())}!"
+}
+
+test "the review says that too much change for a waiting row stays in the bag" {
+  tab = start_short()
+  owed = who_waits(listen(tab)) else panic("nobody waits")
+  send(tab, owed.row, 999_900)
+  give_up(tab)
+  expect result_for(tab, owed.row).contains("Bad sum")
+  expect text_of(tab, "#must-wait") == notice_for(owed)
 }
 
 // Answers nothing more, and returns at the moment that the review comes on.

@@ -97,8 +97,7 @@ test "each review says who must wait, and the cash-up counts every call once" {
     expect tab.is_visible("Right to the cent") and tab.texts(css(".books b")) == books_of(calls)
     if owed is some(call) {
       waits += 1
-      expect text_of(tab, "#must-wait")
-        == "You’ve run short. The {call.row} must wait for {written(call.change())} until the next stop."
+      expect text_of(tab, "#must-wait") == notice_for(call)
       expect text_of(tab, lane_of(call.row)) == "You owe me {written(call.change())}!"
     } else {
       expect tab.count(css("#must-wait, .demand")) == 0
@@ -133,6 +132,32 @@ test "the review says that too much change for a waiting row stays in the bag" {
   give_up(tab)
   expect result_for(tab, owed.row).contains("Bad sum")
   expect text_of(tab, "#must-wait") == notice_for(owed)
+}
+
+test "whatever a waiting row was sent, the review says that it stays in the bag, and it does" {
+  tab = start_short()
+  calls = listen(tab)
+  first = who_waits(calls) else panic("nobody waits")
+  var late = List<Heard>()
+  for call in calls.filter(it => it != first) {
+    send(tab, call.row, call.change())
+    late.extend(listen(tab))
+  }
+
+  for call in late { send(tab, call.row, call.change()) }
+  sent: Int? = each(none, some(1), some(first.change()), some(999_900))
+  if sent is some(cents) { send(tab, first.row, cents) }
+  tab.click("That’s everyone")
+  tell_driver(tab, fares_in(calls + late))
+  expect text_of(tab, "#must-wait") == notice_for(first)
+  var owed: Heard? = first
+  for _ in 0..3 {
+    tab.click("Next stop")
+    owed = answer(tab, if owed is some(call) { rightly(call) } else { none }).1
+  }
+
+  tab.click("Cash up")
+  expect text_of(tab, ".bag").ends_with("so the bag balances.")
 }
 
 // Answers nothing more, and returns at the moment that the review comes on.

@@ -7,10 +7,6 @@ A mental arithmetic drill for the *gaatjie*, the fare collector on a Cape Town m
     stet test           # runs the tests, some of them in Chromium
     stet release        # writes the site to site/dist
 
-## A question for the owner
-
-**Does change that has to wait leave the bag?** The ticket for counting the bag adds up what every row held at every stop, and doesn't mention "Run short of change". There, a waiting row is answered at two stops, so a trip with every answer right would end "R64 short". The page counts that debt once, at the stop where it's paid, as "Counting the bag" says. So a slip at that row before it waits is marked, but costs no rands.
-
 ## How to play
 
 A trip is four stops at one fare. At each stop:
@@ -61,7 +57,7 @@ A trip never deals from a sums level more than two below the one that it began a
 
 With "Run short of change" on, a big debt is carried through the next stop's calls. The switch starts off, and a trip keeps the setting that it began with.
 
-**Who waits.** At any stop but the last, if at least two rows call before any latecomer, the one of them that's owed most has to wait, provided that it's owed R50 or more. A tie goes to the row nearer the front. You answer and are marked as usual, and only the review says who must wait. That row shouts "You owe me R64!" in place of its thanks or complaint, and the amount is its right change, whatever you sent. Like the rest of the review, it isn't spoken. "Next stop" does nothing until this has shown for a second. If a hidden tab cuts that second short, it starts again.
+**Who waits.** At any stop but the last, if at least two rows call before any latecomer, the one of them that's owed most has to wait, provided that it's owed R50 or more. A tie goes to the row nearer the front. You answer and are marked as usual, and only the review says who must wait, in a notice that ends "Anything you sent it stays in the bag." That row shouts "You owe me R64!" in place of its thanks or complaint, and the amount is its right change, whatever you sent. Like the rest of the review, it isn't spoken. "Next stop" does nothing until this has shown for a second. If a hidden tab cuts that second short, it starts again.
 
 **The next stop.** The old debt is one of the open debts, so one row fewer calls, though at least one always does. The waiting row doesn't call, even as a latecomer. New debts avoid its amount and those R10 away, as they avoid each other's. You pay it like any other change, and it never waits twice. Until the review, nothing shows it unless you press "Say again?", which begins with its "You owe me R64!", shown, held and spoken like any repeated call.
 
@@ -81,7 +77,7 @@ With "Run short of change" on, a big debt is carried through the next stop's cal
 Under its line about what came forward, the cash-up says how much change you sent back on the trip, and how that leaves the bag: "You sent back R120, so the bag is R10 short." It's short if you sent more than the change in the line above, and over if you sent less, by exactly the gap. Otherwise it balances.
 
 - What you sent back is what each row held when you answered the driver, at each of the four stops. Money at a wrong row, or at one that never paid, counts. An amount that you replaced or took back doesn't, and neither does what you told the driver.
-- A row that has to wait gets nothing at that stop, whatever you sent it, since it's still owed all of its change. What it holds at the next stop counts.
+- A row that has to wait gets nothing at that stop, whatever you sent it, since it's still owed all of its change. What it holds at the next stop counts. So a slip at that row before it waits is marked, but costs no rands.
 - Mistakes can cancel out, and a shortage can be more than the driver's takings.
 - Each trip starts from nothing, and counting changes no mark, level or saved data.
 

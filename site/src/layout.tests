@@ -129,6 +129,19 @@ test "who must wait is in sight and uncovered for its whole second, in a window 
   }
 }
 
+test "under the longest headline, the notice leaves every row in sight on a short phone" {
+  set_time_limit(2m)
+  tab = open_with(15, 9)
+  tab.set_frame_rate(4)
+  tab.resize(320, 480)
+  for control in ["Run short of change", "Start a trip"] { tab.click(control) }
+  _ = play_stop(tab, call => (call.row, 999_900))
+  expect tab.is_visible("You remembered, but a sum slipped")
+  for target in ["#must-wait", ".lane:first-child .bubble", ".lane:last-child .bubble"] {
+    expect is_in_window(tab, css(target), 320, 480)
+  }
+}
+
 test "on a phone, the largest count of the bag is whole, and just under what came forward" {
   set_time_limit(3m)
   tab = open_with(15, 0)

@@ -11,6 +11,9 @@ h2 { font-size: 1.25rem }
 }
 #must-wait strong { color: var(--yellow) }
 
+/* Any taller, and it would push the front seat's shout off the top of a short phone. */
+@media (max-height: 32rem) { #must-wait { font-size: 0.85rem } }
+
 ul { display: grid; gap: 0.4rem; margin: 0; padding: 0; list-style: none }
 
 .result {

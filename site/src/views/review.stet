@@ -16,7 +16,7 @@ pub view Review(trip: Trip, marking: Marking) {
       <p id="must-wait" role="status">
         "You’ve run short. "
         <strong>"The {debt.row.label} must wait for {rands(debt.cents)}"</strong>
-        " until the next stop."
+        " until the next stop. Anything you sent it stays in the bag."
       </p>
     }
     <ul>

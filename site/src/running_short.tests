@@ -284,6 +284,25 @@ test "asking again begins with the old debt, for a call's full time, and holds t
   expect text_of(tab, ".move") == "▲ Up a level | Held: you asked again"
 }
 
+const words_for_a_call =
+  "Money’s coming forward | Remember the row, how many people, and what they paid with."
+
+const words_for_a_debt = "Someone’s still waiting | Remember the row, and how much you owe."
+
+fn panel(tab: BrowserTab) -> Text { text_of(tab, ".listening h2, .listening p") }
+
+test "while the old debt is shouted, the panel says that someone's still waiting" {
+  tab = start_short()
+  owed = leave_a_debt(tab)
+  _ = listen(tab)
+  tab.click("Say again?")
+  wait(1s)
+  expect text_of(tab, ".words") == "You owe me {written(owed.change())}!"
+  expect panel(tab) == words_for_a_debt
+  tab.click("Pause")
+  expect text_of(tab, ".listening h2") == "Pulled over"
+}
+
 test "at the player's own pace, the reminder is held for its second" {
   tab = start_short()
   _ = leave_a_debt(tab)

@@ -303,6 +303,36 @@ test "while the old debt is shouted, the panel says that someone's still waiting
   expect text_of(tab, ".listening h2") == "Pulled over"
 }
 
+// Watches until the page asks for change, and returns the panel's words each time that they change.
+fn watch_panel(tab: BrowserTab) -> List<Text> {
+  var seen = List<Text>()
+  while tab.is_visible(css(".listening")) {
+    (words, shout) = (panel(tab), text_of(tab, ".words"))
+    if shout != "" {
+      expect words == if shout.starts_with("You owe") { words_for_a_debt } else { words_for_a_call }
+    }
+
+    if seen.last() != words { seen.push(words) }
+    wait(200ms)
+  }
+
+  seen
+}
+
+test "the panel fits each shout, and gives nothing away until the player asks again" {
+  tab = start_short()
+  _ = leave_a_debt(tab)
+  expect watch_panel(tab) == [words_for_a_call]
+  for is_paused in [false, true] {
+    tab.click("Say again?")
+    if is_paused {
+      for button in ["Pause", "Carry on"] { tab.click(button) }
+    }
+
+    expect watch_panel(tab) == [words_for_a_debt, words_for_a_call]
+  }
+}
+
 test "at the player's own pace, the reminder is held for its second" {
   tab = start_short()
   _ = leave_a_debt(tab)

@@ -59,7 +59,7 @@ With "Run short of change" on, a big debt is carried through the next stop's cal
 
 **Who waits.** At any stop but the last, if at least two rows call before any latecomer, the one of them that's owed most has to wait, provided that it's owed R50 or more. A tie goes to the row nearer the front. You answer and are marked as usual, and only the review says who must wait, in a notice that ends "Anything you sent it stays in the bag." That row shouts "You owe me R64!" in place of its thanks or complaint, and the amount is its right change, whatever you sent. Like the rest of the review, it isn't spoken. "Next stop" does nothing until this has shown for a second. If a hidden tab cuts that second short, it starts again.
 
-**The next stop.** The old debt is one of the open debts, so one row fewer calls, though at least one always does. The waiting row doesn't call, even as a latecomer. New debts avoid its amount and those R10 away, as they avoid each other's. You pay it like any other change, and it never waits twice. Until the review, nothing shows it unless you press "Say again?", which begins with its "You owe me R64!", shown, held and spoken like any repeated call.
+**The next stop.** The old debt is one of the open debts, so one row fewer calls, though at least one always does. The waiting row doesn't call, even as a latecomer. New debts avoid its amount and those R10 away, as they avoid each other's. You pay it like any other change, and it never waits twice. Until the review, nothing shows it unless you press "Say again?", which begins with its "You owe me R64!", shown, held and spoken like any repeated call. From that press until the shout is over, the panel says "Someone’s still waiting", or "Pulled over" in a pause.
 
 **Marking it.**
 

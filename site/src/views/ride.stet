@@ -19,7 +19,7 @@ pub view Ride(trip: Trip) {
     <Scene trip={trip}/>
     <div class="panel">
       match trip.stop.stage {
-        :listening => <Listening/>
+        :listening => <Listening is_reminder={trip.stop.earshot.reminder is not none}/>
         :giving_change => <ChangeQuestion/>
         :paying_driver => <DriverQuestion/>
         :marked(marking) => {
@@ -46,13 +46,19 @@ view Stops(trip: Trip) {
   </ol>
 }
 
-view Listening() {
+view Listening(is_reminder: Bool) {
+  (heading, advice) = if is_reminder {
+    ("Someone’s still waiting", "Remember the row, and how much you owe.")
+  } else {
+    ("Money’s coming forward", "Remember the row, how many people, and what they paid with.")
+  }
+
   <div class="listening">
     <Icon name={icons.ear}/>
     <h2>
-      if game.is_paused { "Pulled over" } else { "Money’s coming forward" }
+      if game.is_paused { "Pulled over" } else { {heading} }
     </h2>
-    <p class="muted">"Remember the row, how many people, and what they paid with."</p>
+    <p class="muted">{advice}</p>
     if game.is_paused {
       <button class="large" autofocus on.click={game.set_paused(false)}>"Carry on"</button>
     } else if saved.pace == :own {

@@ -1,4 +1,4 @@
-import test_tabs { open_tab, wait }
+import test_tabs { css, open_tab, wait }
 import ../player { call_on_screen, listen, text_of }
 
 with test_tabs
@@ -39,4 +39,33 @@ test "with no time limit a call waits, and an early press can't skip the next on
   expect call_on_screen(tab) is some(second) and second.row != first.row
   tab.click("Got it")
   expect tab.is_visible("Who gets what?")
+}
+
+const switch = "Run short of change"
+const explanation = "A big debt waits until the next stop, and you have to remember it."
+
+test "running short is explained apart from the pace, and stays on if it was saved as on" {
+  tab = open_tab("/")
+  tab.store(:local, "back-row.preferences", `{"pace":"rush","is_spoken":false,"runs_short":true}`)
+  tab.reload()
+  expect tab.is_checked(switch)
+  expect tab.texts(css(".settings > *", showing: switch)) == ["{switch} {explanation}"]
+  tab.click(switch)
+  expect not tab.is_checked(switch) and tab.is_visible(explanation)
+}
+
+test "on a desk or a phone, its line is whole, and by the switch outside the pace's box" {
+  set_time_limit(2m)
+  tab = open_tab("/")
+  tab.resize(each(1280, 760, 360), 800)
+  for _ in 0..2 {
+    tab.click(switch)
+    (control, line) = (tab.bounding_box(switch), tab.bounding_box(css("p", text: explanation)))
+    box = tab.bounding_box(css(".sheet", showing: switch))
+    expect not box.overlaps(tab.bounding_box(css(".sheet", showing: "Pace")))
+    expect 0.0 <= line.y - (control.y + control.height) < 24.0
+    expect line.x + line.width <= box.x + box.width and line.y + line.height <= box.y + box.height
+    expect not tab.overflows_horizontally(css("p", text: explanation))
+    expect not tab.overflows_horizontally(css("html"))
+  }
 }

@@ -55,7 +55,7 @@ A trip never deals from a sums level more than two below the one that it began a
 
 ## Running short of change
 
-With "Run short of change" on, a big debt is carried through the next stop's calls. The switch starts off, and a trip keeps the setting that it began with.
+With "Run short of change" on, a big debt is carried through the next stop's calls. The switch has a box of its own on the first screen, with a line that says what it does. It starts off, and a trip keeps the setting that it began with.
 
 **Who waits.** At any stop but the last, if at least two rows call before any latecomer, the one of them that's owed most has to wait, provided that it's owed R50 or more. A tie goes to the row nearer the front. You answer and are marked as usual, and only the review says who must wait, in a notice that ends "Anything you sent it stays in the bag." That row shouts "You owe me R64!" in place of its thanks or complaint, and the amount is its right change, whatever you sent. Like the rest of the review, it isn't spoken. "Next stop" does nothing until this has shown for a second. If a hidden tab cuts that second short, it starts again.
 

@@ -10,3 +10,5 @@ p { font-size: 0.95rem }
 .paces { display: grid; grid-template-columns: 1fr 1fr; gap: 0.4rem }
 .paces button { min-height: 2.25rem }
 .paces [aria-pressed="true"] { background: var(--chalk); color: var(--ink); font-weight: 700 }
+
+.run-short { grid-column: 1 / -1; gap: 0.4rem }

@@ -16,6 +16,7 @@ pub view Settings() {
       "How many rows wait for change at once. Only slips of memory make this easier."
     </LevelPicker>
     <PacePicker/>
+    <RunShortSwitch/>
   </div>
 }
 
@@ -75,14 +76,23 @@ view PacePicker() {
       />
       "Say the calls aloud"
     </label>
+  </section>
+}
+
+view RunShortSwitch() {
+  <section class="sheet run-short">
     <label>
       <input
         type="checkbox"
         role="switch"
+        aria-describedby="run-short-hint"
         checked={saved.runs_short}
         on.change={saved.set_runs_short(checked)}
       />
       "Run short of change"
     </label>
+    <p id="run-short-hint" class="muted">
+      "A big debt waits until the next stop, and you have to remember it."
+    </p>
   </section>
 }

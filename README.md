@@ -43,7 +43,9 @@ Unless the amount also fits an earlier line of that table, these are bad sums:
 
 A wrong total for the driver costs nothing more if it follows from the change that you sent: it's what that leaves of all the money, or of the money from the rows that you didn't forget. Otherwise it's a miscount if it's a whole number of fares, and a bad sum if it isn't. That number can be up to 15, or four for each row that paid if that's more. "I've lost count" counts against memory.
 
-The page only sees your answer, so a bad sum that happens to equal another row's change is read as a wrong row, and a wild guess is read as a bad sum. To keep that rare, no two rows are owed the same, or amounts that are just R10 apart. Likewise, a subtraction that's out by just the R30 between R120 and R150 is read as a wrong note: R30 too much at a row that paid R120, or R30 too little at one that paid R150.
+The page only sees your answer, so a bad sum that happens to equal another row's change is read as a wrong row, and a wild guess is read as a bad sum. To keep that rare, no two rows are owed the same, or amounts that are just R10 apart.
+
+The page can't tell a mix-up of R120 and R150 from a subtraction that's out by just that R30. So R30 too much at a row that paid R120, or R30 too little at one that paid R150, is a wrong note either way.
 
 **Sums** has eight levels, which set the fare, the size of the groups and the notes. The fare changes only between trips. **Memory** has five, and is the number of debts that are open at once. A level is two steps. After each stop, a skill goes down a step if there was a mistake of its kind, and otherwise up. There are three exceptions:
 
@@ -132,7 +134,7 @@ So some slips of memory can still be called bad sums, and lower the sums. They i
 - The routes themselves: that a higher level has no smaller fares, groups or notes. Also that a level's calls all come up, that nobody pays with a note that they could have kept, and that change which is R10 out is a bad sum.
 - That no two debts at a stop are the same or R10 apart, counting an old one, whatever another tab does to the levels. One test deals whole trips from random levels. Another goes through every fare and every level that a trip can deal from, and checks that no debts can leave a row without a call that's apart from them.
 - Whether an unpaid row is called "Forgotten" or "Still waiting" at a stop with a mix-up, whether a total then "follows on", and the cash-up's tally and counts, including that a debt which waited counts once.
-- That the row and the amount that you enter are the ones that get marked.
+- That the row and the amount that you enter are the ones that get marked, and that one press of Enter does one thing, wherever the focus is and however long it's held.
 - Reading and writing amounts, and the rest of the wording, including the words of a call.
 - Everything on the screen. The page tests play as a person would, reading the calls off the page and doing their own sums. They cover the review, the cash-up, the charts, saving, two tabs at once, and phone layouts, where no call may cover the fare.
 

@@ -114,3 +114,26 @@ test "every key that edits an amount does the same wherever the focus is" {
   tab.press(key)
   expect in_the_field != "26" and tab.value(css("#amount")) == in_the_field
 }
+
+test "D and ↓ do nothing while Ctrl, Alt or Meta is held" {
+  tab = at_the_question()
+  held = each("ctrl", "alt", "meta")
+  for key in ["d", "down"] { tab.press("{held}+{key}") }
+  expect text_of(tab, ".question h2") == "Who gets what?"
+  tab.press("down")
+  expect text_of(tab, ".question h2") == "Change for the front seat"
+}
+
+test "the field holds seven characters, and that many digits are too much to send" {
+  tab = at_the_question()
+  tab.press("down")
+  is_keypad = each(true, false)
+  for digit in 1..=8 {
+    if is_keypad { tab.click("{digit}") } else { tab.press("{digit}") }
+  }
+
+  expect tab.value("Change") == "1234567"
+  tab.click("Send")
+  expect tab.count(css(".sent")) == 0 and tab.value("Change") == "1234567"
+  expect text_of(tab, "#hint") == "Type an amount above zero, such as 26 or 26.50."
+}

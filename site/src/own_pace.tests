@@ -1,6 +1,6 @@
 // At "Wait for me" the player dismisses each call, so a press that comes too soon mustn't count.
 import test_tabs { BrowserTab, wait }
-import ./player { Heard, call_on_screen, fares_in, open_with, send, tell_driver }
+import ./player { Heard, call_on_screen, fares_in, next_call, open_with, send, tell_driver }
 
 with test_tabs
 
@@ -10,16 +10,6 @@ fn start_at_own_pace() -> BrowserTab {
   tab.click("Wait for me")
   tab.click("Start a trip")
   tab
-}
-
-// Returns within 10 ms of a call coming on.
-fn next_call(tab: BrowserTab) -> Heard {
-  for _ in 0..200 {
-    if call_on_screen(tab) is some(call) { return call }
-    wait(10ms)
-  }
-
-  panic("no call")
 }
 
 test "a second press just after the next call comes on doesn't dismiss it unread" {

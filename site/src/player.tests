@@ -62,6 +62,16 @@ pub fn call_on_screen(tab: BrowserTab) -> Heard? {
   }
 }
 
+// Returns within 10 ms of a call coming on.
+pub fn next_call(tab: BrowserTab) -> Heard {
+  for _ in 0..200 {
+    if call_on_screen(tab) is some(call) { return call }
+    wait(10ms)
+  }
+
+  panic("no call")
+}
+
 pub fn typed(cents: Int) -> Text { "{cents / 100}.{(cents % 100).zero_pad(2)}" }
 
 pub fn send(tab: BrowserTab, row: Str, cents: Int) {

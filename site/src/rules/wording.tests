@@ -72,3 +72,15 @@ test "a total that's out by the old debt is put in words" {
   expect explain_total(marking)
     == "You said R124, which is R64 too much. The old debt doesn’t change the fares."
 }
+
+test "each row reacts to what it got, and one that neither paid nor got anything says nothing" {
+  calls = two_calls + [Call { row: :front, people: 1, fare: 1200, tender: :twenty }]
+  marking = mark(calls, sent_in_rands([(:front, 8), (:back, 8), (:third, 7)]), 7200)
+  expect marking.marks.map(marked => (marked.row, reaction(marked))) == [
+    (:front, "Dankie, my kind."),
+    (:first, "Uxolo, my change?"),
+    (:third, "What’s this for?"),
+    (:back, "This isn’t mine!"),
+  ]
+  expect headline(marking) == "Good sums, but memory slipped"
+}

@@ -121,3 +121,25 @@ test "the next trip's bag starts from nothing, and counting it saves nothing" {
   expect text_of(tab, ".bag") == "You sent back R0, so the bag is {written(change)} over."
   expect logbook is not none and tab.stored(:local, "back-row.logbook") == logbook
 }
+
+test "two clean stops and two with a slip of each kind end where they started" {
+  tab = test_tabs.open_tab("/")
+  for button in ["Harder sums", "Start a trip"] { tab.click(button) }
+  for short_by in [0, 0, 50, 50] {
+    calls = give_change(
+      tab,
+      (index, call) => (call.row, call.change() - if index == 0 { short_by } else { 0 }),
+    )
+    if short_by == 0 { tell_driver(tab, fares_in(calls)) } else { tab.click("I’ve lost count") }
+    wait(1s)
+    tab.click(css(".drive-on"))
+  }
+
+  expect text_of(tab, ".level") == "level 2 | 2 open debts"
+  expect text_of(tab, ".move") == "Where you started | Where you started"
+  expect tab.texts(css(".figures > div")).last() == "Totals right 2 of 4"
+  expect text_of(tab, ".bag").ends_with("so the bag is R1 over.")
+  expect text_of(tab, ".tally > div")
+    == "Bad sum 2 | Miscounted group 0 | Wrong note 0 | Wrong row 0 | Forgotten 2"
+  expect text_of(tab, ".advice").starts_with("Count up, don’t take away.")
+}

@@ -94,3 +94,24 @@ test "a second press of Enter doesn't skip the review, but a later one drives on
   tab.press("enter")
   expect text_of(tab, "[aria-current=step]") == "Bo-Kaap" and not listen(tab).is_empty()
 }
+
+test "a slip of each kind at the lowest steps leaves both skills at the start" {
+  tab = player.start_with(0, 0)
+  _ = give_change(tab, (index, call) => (call.row, call.change() - if index == 0 { 50 } else { 0 }))
+  tab.click("I’ve lost count")
+  expect tab.is_visible("A slip of each kind")
+  expect text_of(tab, ".move") == "Already at the start | Already at the start"
+}
+
+test "a review where nobody waits is held for 0.6 seconds, even if they pass in a hidden tab" {
+  tab = start()
+  _ = give_change(tab, (_, call) => rightly(call))
+  tab.click("I’ve lost count")
+  is_hidden = each(false, true)
+  if is_hidden { tab.hide() }
+  wait(590ms)
+  if is_hidden { tab.show() }
+  expect tab.is_disabled("Next stop")
+  wait(20ms)
+  expect tab.is_enabled("Next stop") and tab.is_focused("Next stop")
+}

@@ -76,3 +76,13 @@ test "the complaint comes from the row that was short-changed" {
   calls = play_stop(tab, call => (call.row, call.change() - 50))
   expect text_of(tab, "{lane_of(calls[0].row)} .reaction") == "This is R0.50 short!"
 }
+
+test "the driver asks from beside the front seat, and the hint says what to count" {
+  tab = start()
+  _ = listen(tab)
+  tab.click("That’s everyone")
+  expect text_of(tab, "{lane_of("front seat")} .bubble") == "Driver Gaatjie! How much is mine?"
+  expect tab.count(css(".bubble")) == 1
+  expect text_of(tab, "#hint")
+    == "Count only this stop’s money, after all the change has gone back."
+}

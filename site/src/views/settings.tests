@@ -1,5 +1,5 @@
 import test_tabs { css, open_tab, wait }
-import ../player { call_on_screen, listen, text_of }
+import ../player { call_on_screen, listen, next_call, text_of }
 
 with test_tabs
 
@@ -23,6 +23,21 @@ test "at rush hour a call lasts two seconds, and the choice is remembered" {
   tab.click("Start a trip")
   wait(2900ms)
   expect call_on_screen(tab) is not none
+  wait(200ms)
+  expect call_on_screen(tab) is none
+}
+
+test "the pace's box says how long a call lasts, and on Sunday that's six seconds" {
+  tab = open_tab("/")
+  for (pace, words) in [("Wait for me", "No time limit"), ("Sunday", "6 seconds a call")] {
+    tab.click(pace)
+    expect tab.has_text(css(".sheet", showing: "Pace"), words)
+  }
+
+  tab.click("Start a trip")
+  first = next_call(tab)
+  wait(5900ms)
+  expect call_on_screen(tab) == first
   wait(200ms)
   expect call_on_screen(tab) is none
 }

@@ -25,9 +25,7 @@ pub spec fn was_heard_at(stop: Stop, debt: Debt) -> Bool {
 }
 
 pub spec fn is_change_right(stop: Stop) -> Bool {
-  every row: Row {
-    got_its_due(stop.earshot.heard, stop.script.old_debt, stop.sent, row)
-  }
+  every row: Row { got_its_due(stop.ledger(), row) }
 }
 
 // Nobody who gave every row just its due is told that the bag is out, even if debts waited.
@@ -50,7 +48,7 @@ proof fn right_change_is_sent_once(stops: [Stop], waiting: Debt?) {
     == stops.sum(stop => stop.earshot.heard.sum(call => call.change()))
 
   if stops.last() is some(stop) {
-    right_change_adds_up(stop.earshot.heard, stop.script.old_debt, stop.sent)
+    right_change_adds_up(stop.ledger())
     right_change_is_sent_once(stops[..stops.size - 1], stop.script.old_debt)
   }
 }

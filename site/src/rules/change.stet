@@ -1,11 +1,9 @@
 // Judges the change that was sent to each row, and works out why it's wrong when it is.
 import ./call { Call, People, Row, Tender }
-import ./debt { Debt, find_debt }
+import ./debt { Debt }
+import ./ledger { Ledger }
 import ./mistake { Mistake }
 import ./money { Amount }
-
-// What the player sent back to each row.
-pub type Sent = Map<Row, Amount>
 
 pub type Verdict =
   | right
@@ -30,53 +28,29 @@ pub table mistake_in(verdict: Verdict) -> Mistake? {
   :misremembered               => :misremembered
 }
 
-pub fn call_from(calls: [Call], row: Row) -> Call? {
-  claim (result is none) == every call in calls { call.row != row }
-  claim if result is some(call) { calls.has(call) and call.row == row }
-
-  calls.first_where(call => call.row == row)
-}
-
-// The old debt, if it's this row's.
-pub fn old_debt_of(old_debt: Debt?, row: Row) -> Debt? {
-  if old_debt?.row == row { old_debt } else { none }
-}
-
-// What a row should get, if anything.
-pub spec fn due_to(calls: [Call], old_debt: Debt?, row: Row) -> Int? {
-  if call_from(calls, row) is some(call) { return call.tender.cents - call.people * call.fare }
-  if old_debt is some(debt) and debt.row == row { Int(debt.cents) } else { none }
-}
-
-pub spec fn is_someones_change(calls: [Call], old_debt: Debt?, amount: Int) -> Bool {
-  old_debt?.cents == amount or any call in calls { call.change() == amount }
-}
-
 // What each verdict means, worked out afresh from the money. Several can be true of one answer.
-spec fn is_true_of(verdict: Verdict, calls: [Call], old_debt: Debt?, sent: Sent, row: Row) -> Bool {
-  own = call_from(calls, row)
-  due = due_to(calls, old_debt, row)
-  match (verdict, own, sent.get(row)) {
+spec fn is_true_of(verdict: Verdict, ledger: Ledger, row: Row) -> Bool {
+  own = ledger.call_from(row)
+  due = ledger.due_to(row)
+  match (verdict, own, ledger.sent.get(row)) {
     (:right, _, some(amount)) => due == amount
     (:bad_sum, some(call), some(amount)) =>
-      amount != call.change() and not is_from_another_note(calls, call, amount)
+      amount != call.change() and not is_from_another_note(ledger.calls, call, amount)
     (:miscounted(counted), some(call), some(amount)) => 1 <= counted <= 4
       and counted != call.people
       and amount == call.tender.cents - counted * call.fare
     (:wrong_note(assumed), some(call), some(amount)) => amount
         == assumed.cents - call.people * call.fare
-      and is_from_another_note(calls, call, amount)
+      and is_from_another_note(ledger.calls, call, amount)
     (:wrong_row(owner), _, some(amount)) => due != amount
-      and (old_debt == Debt { row: owner, cents: amount }
-        or any other in calls { other.row == owner and other.change() == amount })
-    (:sent_elsewhere(receiver), _, none) => due is some(cents)
-      and sent.get(receiver) == cents
-      and due_to(calls, old_debt, receiver) != cents
+      and (ledger.old_debt == Debt { row: owner, cents: amount }
+        or any other in ledger.calls { other.row == owner and other.change() == amount })
+    (:sent_elsewhere(receiver), _, none) =>
+      due is some(cents) and ledger.sent.get(receiver) == cents and ledger.due_to(receiver) != cents
     (:forgotten, _, none) => due is not none
-    (:not_owed, none, some(amount)) =>
-      due is none and not is_someones_change(calls, old_debt, amount)
+    (:not_owed, none, some(amount)) => due is none and not ledger.is_someones_change(amount)
     (:misremembered, none, some(amount)) =>
-      old_debt?.row == row and not is_someones_change(calls, old_debt, amount)
+      ledger.old_debt?.row == row and not ledger.is_someones_change(amount)
     else => false
   }
 }
@@ -91,71 +65,69 @@ pub spec fn is_from_another_note(calls: [Call], call: Call, amount: Int) -> Bool
     and (money > call.tender.cents + 1000 or money < call.tender.cents - 1000)
 }
 
-// Returns none for a row that was owed nothing and got nothing. The old debt is one that has waited
-// since the stop before, and the dealer gives its row no call.
-pub fn judge(calls: [Call], sent: Sent, row: Row, old_debt: Debt? = none) -> Verdict? {
-  spec own = call_from(calls, row)
-  spec due = due_to(calls, old_debt, row)
-  claim (result is none) == (due is none and not sent.has(row))
-  claim (result == :right) == (due is some(cents) and sent.get(row) == cents)
-  claim if due is not none and not sent.has(row) { result is some(:forgotten | :sent_elsewhere(_)) }
+// Returns none for a row that was owed nothing and got nothing.
+pub fn judge(ledger: Ledger, row: Row) -> Verdict? {
+  spec own = ledger.call_from(row)
+  spec due = ledger.due_to(row)
+  claim (result is none) == (due is none and not ledger.sent.has(row))
+  claim (result == :right) == (due is some(cents) and ledger.sent.get(row) == cents)
+  claim if due is not none and not ledger.sent.has(row) {
+    result is some(:forgotten | :sent_elsewhere(_))
+  }
 
   // Nobody is told that they can't subtract when the amount is the right change for someone, or
   // would have been for this row with a different number of people.
   claim if result == :bad_sum {
-    sent.get(row) is some(amount)
+    ledger.sent.get(row) is some(amount)
       and own is some(call)
-      and not is_someones_change(calls, old_debt, amount)
+      and not ledger.is_someones_change(amount)
       and (every people in 1..=4 { amount != call.tender.cents - people * call.fare })
   }
 
   // A miscount is always named as one, with the number that was counted, unless the amount is also
   // another row's change.
-  claim if own is some(call) and sent.get(row) is some(amount) {
+  claim if own is some(call) and ledger.sent.get(row) is some(amount) {
     every people in 1..=4 {
       if amount == call.tender.cents - people * call.fare {
-        result == :miscounted(people) or is_someones_change(calls, old_debt, amount)
+        result == :miscounted(people) or ledger.is_someones_change(amount)
       }
     }
   }
 
   // What each verdict tells the player is true of what was sent and owed.
-  claim if result is some(verdict) { is_true_of(verdict, calls, old_debt, sent, row) }
+  claim if result is some(verdict) { is_true_of(verdict, ledger, row) }
 
-  debt = debt_of(calls, old_debt, row)
-  amount = sent.get(row) else return debt.map(unpaid => judge_unpaid(calls, old_debt, sent, unpaid))
+  debt = debt_of(ledger, row)
+  amount = ledger.sent.get(row) else return debt.map(unpaid => judge_unpaid(ledger, unpaid))
   if debt?.cents == amount { return :right }
-  owner = waiting_for(calls, old_debt, sent, amount)
-    else find_debt(calls, old_debt, other => other.cents == amount)
+  owner = waiting_for(ledger, amount) else ledger.debt_where(other => other.cents == amount)
   if owner is some(other) { return :wrong_row(other.row) }
   if debt is none { return :not_owed }
 
-  call = call_from(calls, row) else return :misremembered
-  misheard(calls, call, amount) else :bad_sum
+  call = ledger.call_from(row) else return :misremembered
+  misheard(ledger.calls, call, amount) else :bad_sum
 }
 
-fn debt_of(calls: [Call], old_debt: Debt?, row: Row) -> Debt? {
-  if call_from(calls, row) is some(call) { Debt.of(call) } else { old_debt_of(old_debt, row) }
+fn debt_of(ledger: Ledger, row: Row) -> Debt? {
+  if ledger.call_from(row) is some(call) { Debt.of(call) } else { ledger.old_debt_of(row) }
 }
 
 // Finds a group that's owed this amount and didn't get it.
-fn waiting_for(calls: [Call], old_debt: Debt?, sent: Sent, amount: Amount) -> Debt? {
-  find_debt(calls, old_debt, debt => debt.cents == amount and sent.get(debt.row) != amount)
+fn waiting_for(ledger: Ledger, amount: Amount) -> Debt? {
+  ledger.debt_where(debt => debt.cents == amount and ledger.sent.get(debt.row) != amount)
 }
 
 // A row that's still waiting is let off only because the row that got its change is marked wrong.
-pub proof fn astray_change_is_counted(calls: [Call], old_debt: Debt?, sent: Sent, row: Row) {
-  claim if judge(calls, sent, row, old_debt: old_debt) is some(:sent_elsewhere(receiver)) {
-    judge(calls, sent, receiver, old_debt: old_debt) is some(:wrong_row(_))
+pub proof fn astray_change_is_counted(ledger: Ledger, row: Row) {
+  claim if judge(ledger, row) is some(:sent_elsewhere(receiver)) {
+    judge(ledger, receiver) is some(:wrong_row(_))
   }
 }
 
-fn judge_unpaid(calls: [Call], old_debt: Debt?, sent: Sent, debt: Debt) -> Verdict {
-  for row, amount in sent {
-    is_theirs = debt_of(calls, old_debt, row)?.cents == amount
-    if not is_theirs and waiting_for(calls, old_debt, sent, amount) == debt {
-      return :sent_elsewhere(row)
-    }
+fn judge_unpaid(ledger: Ledger, debt: Debt) -> Verdict {
+  for row, amount in ledger.sent {
+    is_theirs = debt_of(ledger, row)?.cents == amount
+    if not is_theirs and waiting_for(ledger, amount) == debt { return :sent_elsewhere(row) }
   }
 
   :forgotten

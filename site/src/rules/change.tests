@@ -1,7 +1,7 @@
-import ./samples { back_call, back_debt, next_calls, sent_in_rands, two_calls }
+import ./samples { back_call, ledger_of, next_ledger, two_calls }
 
 fn verdict(row: Row, amounts: [(Row, Int)]) -> Verdict? {
-  judge(two_calls, sent_in_rands(amounts), row)
+  judge(ledger_of(two_calls, amounts), row)
 }
 
 test "the right change at the right row is right, and a row with no debt isn't judged" {
@@ -15,26 +15,27 @@ test "an amount that fits no call is a bad sum" {
 }
 
 test "one cent out is wrong" {
-  expect judge(two_calls, Map.of([6401], cents => (Row.back, cents)), :back) == :bad_sum
+  sent = Map.of([6401], cents => (Row.back, Amount(cents)))
+  expect judge(Ledger { calls: two_calls, old_debt: none, sent }, :back) == :bad_sum
 }
 
 test "a dropped borrow is a bad sum, even where another note would explain it" {
   call = Call { row: :back, people: 2, fare: 1200, tender: :forty }
-  expect judge([call], sent_in_rands([(:back, 26)]), :back) == :bad_sum
+  expect judge(ledger_of([call], [(:back, 26)]), :back) == :bad_sum
 }
 
 test "with two from forty, only an answer that isn't just R10 out counts against memory" {
   calls: List<Call> = [Call { row: :first, people: 2, fare: 1200, tender: :forty }]
-  expect judge(calls, sent_in_rands([(:first, 16)]), :first) == :right
-  expect judge(calls, sent_in_rands([(:first, 26)]), :first) == :bad_sum
-  expect judge(calls, sent_in_rands([(:first, 76)]), :first) == :wrong_note(:hundred)
-  expect judge(calls, sent_in_rands([(:first, 28)]), :first) == :miscounted(1)
+  expect judge(ledger_of(calls, [(:first, 16)]), :first) == :right
+  expect judge(ledger_of(calls, [(:first, 26)]), :first) == :bad_sum
+  expect judge(ledger_of(calls, [(:first, 76)]), :first) == :wrong_note(:hundred)
+  expect judge(ledger_of(calls, [(:first, 28)]), :first) == :miscounted(1)
 }
 
 test "change for five people is a bad sum, and so is the whole note" {
   calls: List<Call> = [Call { row: :back, people: 4, fare: 1700, tender: :hundred }]
-  expect judge(calls, sent_in_rands([(:back, 32)]), :back) == :right
-  expect judge(calls, sent_in_rands([(:back, each(15, 100))]), :back) == :bad_sum
+  expect judge(ledger_of(calls, [(:back, 32)]), :back) == :right
+  expect judge(ledger_of(calls, [(:back, each(15, 100))]), :back) == :bad_sum
 }
 
 test "the right change for a different number of people is a miscount" {
@@ -49,9 +50,8 @@ test "the right change from a different note is a wrong note" {
 
 test "unusual money is only a wrong note if someone handed it forward" {
   seventy = Call { row: :front, people: 1, fare: 1200, tender: :seventy }
-  sent = sent_in_rands([(:back, 34)])
-  expect judge([back_call], sent, :back) == :bad_sum
-  expect judge([back_call, seventy], sent, :back) == :wrong_note(:seventy)
+  expect judge(ledger_of([back_call], [(:back, 34)]), :back) == :bad_sum
+  expect judge(ledger_of([back_call, seventy], [(:back, 34)]), :back) == :wrong_note(:seventy)
 }
 
 test "a hundred and fifty that's taken for a hundred and twenty is a wrong note" {
@@ -59,8 +59,8 @@ test "a hundred and fifty that's taken for a hundred and twenty is a wrong note"
     Call { row: :third, people: 2, fare: 2750, tender: :hundred },
     Call { row: :back, people: 4, fare: 2750, tender: :hundred_and_fifty },
   ]
-  expect judge(calls, sent_in_rands([(:back, 10)]), :back) == :wrong_note(:hundred_and_twenty)
-  expect judge(calls, sent_in_rands([(:back, each(20, 30, 50))]), :back) == :bad_sum
+  expect judge(ledger_of(calls, [(:back, 10)]), :back) == :wrong_note(:hundred_and_twenty)
+  expect judge(ledger_of(calls, [(:back, each(20, 30, 50))]), :back) == :bad_sum
 }
 
 test "so is the other way round, but not at a row that paid neither" {
@@ -68,17 +68,17 @@ test "so is the other way round, but not at a row that paid neither" {
     Call { row: :back, people: 4, fare: 2850, tender: :hundred_and_twenty },
     Call { row: :third, people: 2, fare: 2850, tender: :two_hundred },
   ]
-  sent = sent_in_rands([(:back, 36), (:third, 93)])
-  expect judge(calls, sent, :back) == :wrong_note(:hundred_and_fifty)
-  expect judge(calls, sent, :third) == :bad_sum
+  ledger = ledger_of(calls, [(:back, 36), (:third, 93)])
+  expect judge(ledger, :back) == :wrong_note(:hundred_and_fifty)
+  expect judge(ledger, :third) == :bad_sum
 }
 
 test "another row's change and a miscount both come before that wrong note" {
   paid = Call { row: :back, people: 4, fare: 2750, tender: :hundred_and_fifty }
   other = Call { row: :third, people: 2, fare: 3000, tender: :seventy }
-  expect judge([paid, other], sent_in_rands([(:back, 10)]), :back) == :wrong_row(:third)
+  expect judge(ledger_of([paid, other], [(:back, 10)]), :back) == :wrong_row(:third)
   two = Call { ..paid, people: 2, fare: 1500 }
-  expect judge([two], sent_in_rands([(:back, 90)]), :back) == :miscounted(4)
+  expect judge(ledger_of([two], [(:back, 90)]), :back) == :miscounted(4)
 }
 
 test "a row that gets nothing is forgotten" { expect verdict(:first, [(:back, 64)]) == :forgotten }
@@ -100,13 +100,13 @@ test "the same change sent twice is a wrong row the second time" {
 
 test "an amount that fits two mistakes is a wrong row" {
   calls = [back_call, Call { row: :first, people: 2, fare: 1200, tender: :hundred }]
-  expect judge(calls, sent_in_rands([(:first, 64)]), :first) == :wrong_row(:back)
-  expect judge(calls, sent_in_rands([(:first, 64), (:back, 64)]), :first) == :wrong_row(:back)
+  expect judge(ledger_of(calls, [(:first, 64)]), :first) == :wrong_row(:back)
+  expect judge(ledger_of(calls, [(:first, 64), (:back, 64)]), :first) == :wrong_row(:back)
 }
 
 test "of two rows that are owed the same, the one that gets nothing is forgotten" {
   calls = [back_call, Call { ..back_call, row: :first }]
-  expect judge(calls, sent_in_rands([(:back, 64)]), :first) == :forgotten
+  expect judge(ledger_of(calls, [(:back, 64)]), :first) == :forgotten
 }
 
 test "any other money for a row that never paid isn't owed" {
@@ -114,7 +114,7 @@ test "any other money for a row that never paid isn't owed" {
 }
 
 fn verdict_with_old_debt(row: Row, amounts: [(Row, Int)]) -> Verdict? {
-  judge(next_calls, sent_in_rands(amounts), row, old_debt: back_debt)
+  judge(next_ledger(amounts), row)
 }
 
 test "an old debt can be right, forgotten, or paid with another row's change" {

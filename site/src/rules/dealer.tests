@@ -1,4 +1,5 @@
 import ./change { judge }
+import ./ledger { Ledger }
 import ./money { Amount }
 import ./progress { SumsLevel }
 import ./trip { Trip }
@@ -57,7 +58,8 @@ test "at any stop of any trip, change that's R10 out is a bad sum" (seed: Int, p
       calls = all_calls(deal(edit rng, progress, fare))
       for call in calls {
         for amount in [1000, -1000].filter_map(slip => Amount.of(call.change() + slip)) {
-          expect judge(calls, Map.of([amount], it => (call.row, it)), call.row) == :bad_sum
+          sent = Map.of([amount], it => (call.row, it))
+          expect judge(Ledger { calls, old_debt: none, sent }, call.row) == :bad_sum
         }
       }
     }

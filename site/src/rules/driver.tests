@@ -1,9 +1,10 @@
 import ./call { Row }
-import ./samples { back_debt, next_calls, sent_in_rands, two_calls }
+import ./debt { Debt }
+import ./samples { ledger_of, next_ledger, sent_in_rands, two_calls }
 
 // R150 came forward, and five people paid R60 in fares.
 fn verdict(rands: Int, amounts: [(Row, Int)]) -> DriverVerdict {
-  judge_total(two_calls, sent_in_rands(amounts), Amount.of(rands * 100))
+  judge_total(ledger_of(two_calls, amounts), Amount.of(rands * 100))
 }
 
 const right_change: List<(Row, Int)> = [(:back, 64), (:first, 26)]
@@ -21,9 +22,9 @@ test "a whole number of fares is a miscount, if the taxi could hold that many" {
 
 test "with more rows paying, a miscount can be as many as four people to a row" {
   calls = Row.all.map(row => Call { row, people: 2, fare: 1700, tender: :hundred })
-  sent = Map.of(calls, call => (call.row, Amount(6600)))
-  expect judge_total(calls, sent, 20 * 1700) == :miscounted(20)
-  expect judge_total(calls, sent, 21 * 1700) == :bad_sum
+  ledger = ledger_of(calls, calls.map(call => (call.row, 66)))
+  expect judge_total(ledger, 20 * 1700) == :miscounted(20)
+  expect judge_total(ledger, 21 * 1700) == :bad_sum
 }
 
 test "a total that carries on from wrong change isn't a new mistake" {
@@ -35,13 +36,13 @@ test "a total that carries on from wrong change isn't a new mistake" {
 test "any other total is a bad sum" { expect verdict(each(61, 50, 150), right_change) == :bad_sum }
 
 test "losing count isn't a bad sum" {
-  expect mistake_in(judge_total(two_calls, Map(), none)) == :forgotten
+  expect mistake_in(judge_total(ledger_of(two_calls, []), none)) == :forgotten
 }
 
 // R90 came forward, of which R60 is fares. Its change is right, and the back row is owed R64 too.
 fn verdict_with_old_debt(rands: Int, repaid: [(Row, Int)]) -> DriverVerdict {
-  sent = sent_in_rands([(Row.first, 16), (Row.third, 14)] + repaid)
-  judge_total(next_calls, sent, Amount.of(rands * 100), old_debt: back_debt)
+  ledger = next_ledger([(Row.first, 16), (Row.third, 14)] + repaid)
+  judge_total(ledger, Amount.of(rands * 100))
 }
 
 test "an old debt is no part of the total, and one that's out by just that is misremembered" {
@@ -54,8 +55,8 @@ test "an old debt is no part of the total, and one that's out by just that is mi
 test "a total that's over or under by the old debt is misremembered, even if it's whole fares" {
   calls: List<Call> = [Call { row: :back, people: 3, fare: 2500, tender: :hundred }]
   sent = sent_in_rands([(:back, 25), (:first, 50)])
-  old_debt = Debt { row: :first, cents: 5000 }
-  expect judge_total(calls, sent, Amount(each(2500, 12_500)), old_debt: old_debt) == :misremembered
+  ledger = Ledger { calls, old_debt: Debt { row: :first, cents: 5000 }, sent }
+  expect judge_total(ledger, Amount(each(2500, 12_500))) == :misremembered
 }
 
 test "for a total that follows on, the old debt is money from its row" {
@@ -67,6 +68,6 @@ test "for a total that follows on, the old debt is money from its row" {
 
 test "the old debt is among the remembered money unless its row was forgotten" {
   repaid: List<(Row, Int)> = each([], [(:back, 64)], [(:second, 64)])
-  sent = sent_in_rands([(Row.first, 16)] + repaid)
-  expect judge_total(next_calls, sent, 2400, old_debt: back_debt) == :follows_on
+  ledger = next_ledger([(Row.first, 16)] + repaid)
+  expect judge_total(ledger, 2400) == :follows_on
 }

@@ -1,12 +1,16 @@
 // Everything that's known about a stop once the player has answered.
 import ./books { Books }
 import ./call { Call, Row }
-import ./change { Sent, Verdict, call_from, judge, old_debt_of }
+import ./change { Verdict, judge }
 import ./debt { Debt }
 import ./driver { DriverVerdict, judge_total }
+import ./ledger { Ledger }
 import ./lists { same_items_once_each }
 import ./mistake { Mistake, Skill }
 import ./money { Amount }
+
+// All that a stop is marked on. A total of none means that the player lost count.
+pub data Attempt { ledger: Ledger, total: Amount?, was_repeated: Bool }
 
 pub data Mark { key row: Row, call: Call?, old_debt: Debt? = none, sent: Amount?, verdict: Verdict }
 
@@ -21,23 +25,20 @@ pub data Marking {
   was_repeated: Bool,
 }
 
-pub fn mark(
-  calls: [Call],
-  sent: Sent,
-  total: Amount?,
-  was_repeated: Bool = false,
-  old_debt: Debt? = none,
-) -> Marking {
+pub fn mark(attempt: Attempt) -> Marking {
+  spec ledger = attempt.ledger
+
   // Each mark is what `judge` gave, beside that row's own call and the amount that it really got.
   claim every marked in result.marks {
-    judge(calls, sent, marked.row, old_debt: old_debt) == marked.verdict
-      and marked.call == call_from(calls, marked.row)
-      and marked.old_debt == (if old_debt?.row == marked.row { old_debt } else { none })
-      and marked.sent == sent.get(marked.row)
+    judge(ledger, marked.row) == marked.verdict
+      and marked.call == ledger.call_from(marked.row)
+      and marked.old_debt
+        == (if ledger.old_debt?.row == marked.row { ledger.old_debt } else { none })
+      and marked.sent == ledger.sent.get(marked.row)
   }
 
   claim every marked in result.marks {
-    if marked.call is some(call) { calls.has(call) }
+    if marked.call is some(call) { ledger.calls.has(call) }
   }
 
   // No row is marked twice, and none that was judged is left out.
@@ -48,32 +49,32 @@ pub fn mark(
   }
 
   claim every row: Row {
-    if judge(calls, sent, row, old_debt: old_debt) is some(verdict) {
+    if judge(ledger, row) is some(verdict) {
       any marked in result.marks { marked.row == row and marked.verdict == verdict }
     }
   }
 
-  claim result.total == total
-    and result.total_verdict == judge_total(calls, sent, total, old_debt: old_debt)
-  claim result.books == Books.of(calls) and result.was_repeated == was_repeated
-  claim result.old_debt == old_debt
+  claim result.total == attempt.total and result.total_verdict == judge_total(ledger, attempt.total)
+  claim result.books == Books.of(ledger.calls) and result.was_repeated == attempt.was_repeated
+  claim result.old_debt == ledger.old_debt
 
-  marks = Row.all.filter_map(row => mark_row(calls, old_debt, sent, row))
-  total_verdict = judge_total(calls, sent, total, old_debt: old_debt)
-  Marking { marks, total, total_verdict, books: Books.of(calls), old_debt, was_repeated }
+  Marking {
+    marks: Row.all.filter_map(row => mark_row(attempt.ledger, row)),
+    total: attempt.total,
+    total_verdict: judge_total(attempt.ledger, attempt.total),
+    books: Books.of(attempt.ledger.calls),
+    old_debt: attempt.ledger.old_debt,
+    was_repeated: attempt.was_repeated,
+  }
 }
 
 // If no row has paid twice, the review has every call once, and its debts add up to its books.
-pub proof fn marks_match_the_books(
-  calls: [Call],
-  old_debt: Debt?,
-  sent: Sent,
-  total: Amount?,
-  was_repeated: Bool,
-) {
+pub proof fn marks_match_the_books(attempt: Attempt) {
+  spec calls = attempt.ledger.calls
+
   require calls.all_distinct(call => call.row)
 
-  spec marking = mark(calls, sent, total, was_repeated: was_repeated, old_debt: old_debt)
+  spec marking = mark(attempt)
   claim is_permutation(marking.debts(), calls)
   claim every call in calls { marking.debts().count_of(call) == 1 }
   claim marking.debts().sum(call => call.change()) == marking.books.owed
@@ -96,13 +97,13 @@ proof fn debts_are_distinct(marks: [Mark]) {
 // The debts that the review asks about, apart from an old one.
 pub spec fn Marking.debts(self) -> [Call] { @marks.filter_map(marked => marked.call) }
 
-fn mark_row(calls: [Call], old_debt: Debt?, sent: Sent, row: Row) -> Mark? {
-  verdict = try judge(calls, sent, row, old_debt: old_debt)
+fn mark_row(ledger: Ledger, row: Row) -> Mark? {
+  verdict = try judge(ledger, row)
   Mark {
     row,
-    call: call_from(calls, row),
-    old_debt: old_debt_of(old_debt, row),
-    sent: sent.get(row),
+    call: ledger.call_from(row),
+    old_debt: ledger.old_debt_of(row),
+    sent: ledger.sent.get(row),
     verdict,
   }
 }

@@ -1,13 +1,15 @@
 import ./call { Call, Row }
-import ./marking { mark }
+import ./ledger { Ledger }
+import ./marking { Attempt, mark }
 import ./money { Amount }
-import ./samples { back_debt, next_calls, sent_in_rands, two_calls }
+import ./samples { back_debt, ledger_of, marking_of, next_ledger, sent_in_rands, two_calls }
 
 const middling = Progress { sums: 6, memory: 4 }
 
 // Returns how far the sums and the memory move. The right answers are R64, R26 and R60.
 fn moves(amounts: [(Row, Int)], total: Amount? = 6000, was_repeated: Bool = false) -> (Int, Int) {
-  later = middling.after(mark(two_calls, sent_in_rands(amounts), total, was_repeated: was_repeated))
+  later =
+    middling.after(mark(Attempt { ledger: ledger_of(two_calls, amounts), total, was_repeated }))
   (later.sums - middling.sums, later.memory - middling.memory)
 }
 
@@ -30,7 +32,7 @@ test "taking a hundred and fifty for a hundred and twenty lowers only the memory
     Call { row: :third, people: 2, fare: 2750, tender: :hundred },
     Call { row: :back, people: 4, fare: 2750, tender: :hundred_and_fifty },
   ]
-  marking = mark(calls, sent_in_rands([(:third, 45), (:back, 10)]), 16_500)
+  marking = marking_of(ledger_of(calls, [(:third, 45), (:back, 10)]), 16_500)
   expect middling.after(marking) == Progress { sums: 7, memory: 3 }
 }
 
@@ -63,15 +65,15 @@ test "choosing one level leaves the other alone" {
 
 test "counting one person too many in a full taxi doesn't make the sums easier" {
   calls = Row.all.map(row => Call { row, people: row.seats, fare: 1700, tender: :hundred })
-  sent = sent_in_rands([(:front, 66), (:first, 49), (:second, 49), (:third, 49), (:back, 32)])
-  marking = mark(calls, sent, 16 * 1700)
+  ledger = ledger_of(calls, [(:front, 66), (:first, 49), (:second, 49), (:third, 49), (:back, 32)])
+  marking = marking_of(ledger, 16 * 1700)
   expect marking.mistakes() == [:miscount]
   expect middling.after(marking) == Progress { sums: 7, memory: 3 }
 }
 
 // The right answers are R16, R14 and the back row's old R64.
 fn moves_with_old_debt(amounts: [(Row, Int)]) -> (Int, Int) {
-  later = middling.after(mark(next_calls, sent_in_rands(amounts), 6000, old_debt: back_debt))
+  later = middling.after(marking_of(next_ledger(amounts), 6000))
   (later.sums - middling.sums, later.memory - middling.memory)
 }
 
@@ -88,7 +90,8 @@ test "recalling an old debt doesn't raise the sums, wherever it goes" {
 test "nor does it if a new debt happens to be the same amount" {
   calls: List<Call> = [Call { row: :first, people: 3, fare: 1200, tender: :hundred }]
   sent = sent_in_rands([(each(Row.second, Row.back), 64)])
-  expect middling.after(mark(calls, sent, 3600, old_debt: back_debt)).sums == middling.sums
+  ledger = Ledger { calls, old_debt: back_debt, sent }
+  expect middling.after(marking_of(ledger, 3600)).sums == middling.sums
 }
 
 test "a new sum that goes to the waiting row is still a good sum" {

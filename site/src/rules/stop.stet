@@ -1,10 +1,10 @@
 // One stop of a trip. The player listens, sends back the change, and tells the driver his total.
 // A move that's made at the wrong stage, as by a second click, does nothing.
 import ./call { Call, Row }
-import ./change { Sent }
 import ./dealer { Script, Turn }
 import ./earshot { Earshot }
-import ./marking { Marking, mark, marks_match_the_books }
+import ./ledger { Ledger, Sent }
+import ./marking { Attempt, Marking, mark, marks_match_the_books }
 import ./money { Amount }
 
 pub type Stage = listening | giving_change | paying_driver | marked(Marking)
@@ -49,15 +49,7 @@ pub type Stop {
       if marked.call is some(call) { @earshot.heard.has(call) }
     }) and marking.books.fares == @earshot.heard.sum(call => call.people * call.fare)
   }
-  claim if @stage is :marked(marking) {
-    marking == mark(
-      @earshot.heard,
-      @sent,
-      marking.total,
-      was_repeated: @was_repeated,
-      old_debt: @script.old_debt,
-    )
-  }
+  claim if @stage is :marked(marking) { marking == mark(@attempt(marking.total)) }
   // A call is only heard by being the one on show, and a stop that's been marked is never changed.
   claim every method {
     every call in @earshot.heard {
@@ -91,6 +83,21 @@ pub fn Stop.new(script: Script) -> Stop {
     latecomer: script.latecomer,
     was_repeated: false,
   }
+}
+
+// Only the calls that the player has heard are owed.
+pub fn Stop.ledger(self) -> Ledger {
+  claim result.calls == @earshot.heard and result.old_debt == @script.old_debt
+  claim identical(result.sent, @sent)
+
+  Ledger { calls: @earshot.heard, old_debt: @script.old_debt, sent: @sent }
+}
+
+fn Stop.attempt(self, total: Amount?) -> Attempt {
+  claim identical(result.ledger, @ledger())
+  claim result.total == total and result.was_repeated == @was_repeated
+
+  Attempt { ledger: @ledger(), total, was_repeated: @was_repeated }
 }
 
 pub fn Stop.finish_turn(edit self) {
@@ -209,21 +216,13 @@ pub fn Stop.return_to_change(edit self) {
 pub fn Stop.tell_driver(edit self, total: Amount?) -> Marking? {
   claim (result is none) == (old @stage is not :paying_driver)
   claim if result is some(marking) {
-    @stage == :marked(marking)
-      and marking == mark(
-        @earshot.heard,
-        @sent,
-        total,
-        was_repeated: @was_repeated,
-        old_debt: @script.old_debt,
-      )
+    @stage == :marked(marking) and marking == mark(@attempt(total))
   }
 
   claim identical(self, Stop { ..old self, stage: @stage })
 
   if @stage is not :paying_driver { return none }
-  marking =
-    mark(@earshot.heard, @sent, total, was_repeated: @was_repeated, old_debt: @script.old_debt)
+  marking = mark(@attempt(total))
   @stage = :marked(marking)
   marking
 }
@@ -245,9 +244,7 @@ pub proof fn every_call_is_asked_about_once(stop: Stop, marking: Marking) {
 
   prove every turn in stop.script.turns { stop.earshot.heard.has(turn.call) }
 
-  marks_match_the_books(
-    stop.earshot.heard, stop.script.old_debt, stop.sent, marking.total, stop.was_repeated,
-  )
+  marks_match_the_books(stop.attempt(marking.total))
 }
 
 // The review has just the old debt that was dealt, once, and judges its row on that amount alone.

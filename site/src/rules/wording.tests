@@ -1,22 +1,22 @@
-import ./marking { mark }
 import ./money { Amount }
-import ./samples { back_call, back_debt, next_calls, sent_in_rands, two_calls }
+import ./samples { back_call, ledger_of, marking_of, next_ledger, two_calls }
 
 // The back row paid for three with R100, and is owed R64. The driver should hold R60.
 fn words_for(row: Row, amounts: [(Row, Int)]) -> (Text, Text) {
-  marks = mark(two_calls, sent_in_rands(amounts), 6000).marks
+  marks = marking_of(ledger_of(two_calls, amounts), 6000).marks
   marked = marks.first_where(it => it.row == row) else panic("not marked")
   (reaction(marked), explain(marked))
 }
 
 fn total_words(total: Amount?) -> Text {
-  explain_total(mark(two_calls, sent_in_rands([(:back, 63), (:first, 26)]), total))
+  explain_total(marking_of(ledger_of(two_calls, [(:back, 63), (:first, 26)]), total))
 }
 
 test "the working is written out" {
   expect working(back_call) == "R100 − 3 × R12 = R64"
   expect working(Call { ..back_call, people: 1, fare: 2150 }) == "R100 − R21.50 = R78.50"
-  expect total_working(mark(two_calls, sent_in_rands([(:front, 1)]), none), 1200) == "5 × R12 = R60"
+  expect total_working(marking_of(ledger_of(two_calls, [(:front, 1)]), none), 1200)
+    == "5 × R12 = R60"
 }
 
 test "each row's mistake is put in words" {
@@ -40,7 +40,7 @@ test "each mistake in the driver's total is put in words" {
 }
 
 fn headline_for(amounts: [(Row, Int)]) -> Text {
-  headline(mark(two_calls, sent_in_rands(amounts), 6000))
+  headline(marking_of(ledger_of(two_calls, amounts), 6000))
 }
 
 test "the headline says which kinds of mistake there were" {
@@ -52,7 +52,7 @@ test "the headline says which kinds of mistake there were" {
 }
 
 fn words_for_old_debt(amounts: [(Row, Int)]) -> (Text, Text) {
-  marks = mark(next_calls, sent_in_rands(amounts), 6000, old_debt: back_debt).marks
+  marks = marking_of(next_ledger(amounts), 6000).marks
   marked = marks.first_where(it => it.row == :back) else panic("not marked")
   (reaction(marked), explain(marked))
 }
@@ -66,8 +66,8 @@ test "a mistake with an old debt is put in words, and none of them speaks of a s
 }
 
 test "a total that's out by the old debt is put in words" {
-  sent = sent_in_rands([(:first, 16), (:third, 14), (:back, 64)])
-  marking = mark(next_calls, sent, 12_400, old_debt: back_debt)
+  ledger = next_ledger([(:first, 16), (:third, 14), (:back, 64)])
+  marking = marking_of(ledger, 12_400)
   expect total_working(marking, 1200) == "5 × R12 = R60"
   expect explain_total(marking)
     == "You said R124, which is R64 too much. The old debt doesn’t change the fares."
@@ -75,7 +75,7 @@ test "a total that's out by the old debt is put in words" {
 
 test "each row reacts to what it got, and one that neither paid nor got anything says nothing" {
   calls = two_calls + [Call { row: :front, people: 1, fare: 1200, tender: :twenty }]
-  marking = mark(calls, sent_in_rands([(:front, 8), (:back, 8), (:third, 7)]), 7200)
+  marking = marking_of(ledger_of(calls, [(:front, 8), (:back, 8), (:third, 7)]), 7200)
   expect marking.marks.map(marked => (marked.row, reaction(marked))) == [
     (:front, "Dankie, my kind."),
     (:first, "Uxolo, my change?"),

@@ -97,19 +97,17 @@ pub fn judge(ledger: Ledger, row: Row) -> Verdict? {
   // What each verdict tells the player is true of what was sent and owed.
   claim if result is some(verdict) { is_true_of(verdict, ledger, row) }
 
-  debt = debt_of(ledger, row)
-  amount = ledger.sent.get(row) else return debt.map(unpaid => judge_unpaid(ledger, unpaid))
-  if debt?.cents == amount { return :right }
+  owed = ledger.owed_to(row)
+  amount = ledger.sent.get(row) else return owed.debt().map(unpaid => judge_unpaid(ledger, unpaid))
+  if owed.debt()?.cents == amount { return :right }
   owner = waiting_for(ledger, amount) else ledger.debt_where(other => other.cents == amount)
   if owner is some(other) { return :wrong_row(other.row) }
-  if debt is none { return :not_owed }
 
-  call = ledger.call_from(row) else return :misremembered
-  misheard(ledger.calls, call, amount) else :bad_sum
-}
-
-fn debt_of(ledger: Ledger, row: Row) -> Debt? {
-  if ledger.call_from(row) is some(call) { Debt.of(call) } else { ledger.old_debt_of(row) }
+  match owed {
+    :nothing => :not_owed
+    :old_debt(_) => :misremembered
+    :change(call) => misheard(ledger.calls, call, amount) else :bad_sum
+  }
 }
 
 // Finds a group that's owed this amount and didn't get it.
@@ -126,7 +124,7 @@ pub proof fn astray_change_is_counted(ledger: Ledger, row: Row) {
 
 fn judge_unpaid(ledger: Ledger, debt: Debt) -> Verdict {
   for row, amount in ledger.sent {
-    is_theirs = debt_of(ledger, row)?.cents == amount
+    is_theirs = ledger.owed_to(row).debt()?.cents == amount
     if not is_theirs and waiting_for(ledger, amount) == debt { return :sent_elsewhere(row) }
   }
 

@@ -10,6 +10,21 @@ pub type Sent = Map<Row, Amount>
 // It has no default, since a stop that's marked without it is marked wrong.
 pub data Ledger { calls: List<Call>, old_debt: Debt?, sent: Sent }
 
+// What one row is owed, and why.
+pub type Owed = nothing | change(Call) | old_debt(Debt)
+
+pub fn Owed.debt(self) -> Debt? {
+  match self {
+    :nothing => none
+    :change(call) => Debt.of(call)
+    :old_debt(debt) => debt
+  }
+}
+
+pub fn Owed.call(self) -> Call? {
+  if self is :change(call) { call } else { none }
+}
+
 pub fn Ledger.call_from(self, row: Row) -> Call? {
   claim (result is none) == every call in @calls { call.row != row }
   claim if result is some(call) { @calls.has(call) and call.row == row }
@@ -17,9 +32,13 @@ pub fn Ledger.call_from(self, row: Row) -> Call? {
   @calls.first_where(call => call.row == row)
 }
 
-// The old debt, if it's this row's.
-pub fn Ledger.old_debt_of(self, row: Row) -> Debt? {
-  if @old_debt?.row == row { @old_debt } else { none }
+pub fn Ledger.owed_to(self, row: Row) -> Owed {
+  claim result.call() == @call_from(row)
+  claim if result is :old_debt(debt) { @old_debt == debt and debt.row == row }
+  claim (result is :nothing) == (@call_from(row) is none and @old_debt?.row != row)
+
+  if @call_from(row) is some(call) { return :change(call) }
+  if @old_debt is some(debt) and debt.row == row { :old_debt(debt) } else { :nothing }
 }
 
 pub fn Ledger.debt_where(self, fits: fn(Debt) -> Bool) -> Debt? {

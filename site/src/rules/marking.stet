@@ -4,7 +4,7 @@ import ./call { Call, Row }
 import ./change { Verdict, judge }
 import ./debt { Debt }
 import ./driver { DriverVerdict, judge_total }
-import ./ledger { Ledger }
+import ./ledger { Ledger, Owed }
 import ./lists { same_items_once_each }
 import ./mistake { Mistake, Skill }
 import ./money { Amount }
@@ -12,7 +12,7 @@ import ./money { Amount }
 // All that a stop is marked on. A total of none means that the player lost count.
 pub data Attempt { ledger: Ledger, total: Amount?, was_repeated: Bool }
 
-pub data Mark { key row: Row, call: Call?, old_debt: Debt? = none, sent: Amount?, verdict: Verdict }
+pub data Mark { key row: Row, owed: Owed, sent: Amount?, verdict: Verdict }
 
 pub data Marking {
   // These run from the front of the taxi to the back.
@@ -28,17 +28,15 @@ pub data Marking {
 pub fn mark(attempt: Attempt) -> Marking {
   spec ledger = attempt.ledger
 
-  // Each mark is what `judge` gave, beside that row's own call and the amount that it really got.
+  // Each mark is what `judge` gave, beside what that row is owed and the amount that it really got.
   claim every marked in result.marks {
     judge(ledger, marked.row) == marked.verdict
-      and marked.call == ledger.call_from(marked.row)
-      and marked.old_debt
-        == (if ledger.old_debt?.row == marked.row { ledger.old_debt } else { none })
+      and marked.owed == ledger.owed_to(marked.row)
       and marked.sent == ledger.sent.get(marked.row)
   }
 
   claim every marked in result.marks {
-    if marked.call is some(call) { ledger.calls.has(call) }
+    if marked.owed is :change(call) { ledger.calls.has(call) }
   }
 
   // No row is marked twice, and none that was judged is left out.
@@ -86,27 +84,23 @@ pub proof fn marks_match_the_books(attempt: Attempt) {
 proof fn debts_are_distinct(marks: [Mark]) {
   require marks.all_distinct(marked => marked.row)
   require every marked in marks {
-    if marked.call is some(call) { call.row == marked.row }
+    if marked.owed is :change(call) { call.row == marked.row }
   }
 
-  claim marks.filter_map(marked => marked.call).all_distinct(call => call.row)
+  claim marks.filter_map(marked => marked.owed.call()).all_distinct(call => call.row)
 
   if marks.size > 0 { debts_are_distinct(marks[..marks.size - 1]) }
 }
 
 // The debts that the review asks about, apart from an old one.
-pub spec fn Marking.debts(self) -> [Call] { @marks.filter_map(marked => marked.call) }
+pub spec fn Marking.debts(self) -> [Call] { @marks.filter_map(marked => marked.owed.call()) }
 
 fn mark_row(ledger: Ledger, row: Row) -> Mark? {
   verdict = try judge(ledger, row)
-  Mark {
-    row,
-    call: ledger.call_from(row),
-    old_debt: ledger.old_debt_of(row),
-    sent: ledger.sent.get(row),
-    verdict,
-  }
+  Mark { row, owed: ledger.owed_to(row), sent: ledger.sent.get(row), verdict }
 }
+
+pub fn Marking.mark_for(self, row: Row) -> Mark? { @marks.first_where(marked => marked.row == row) }
 
 pub fn Marking.mistakes(self) -> List<Mistake> {
   // The tally has each mistake of the review once.
@@ -132,7 +126,7 @@ pub fn Marking.has_mix_up(self) -> Bool { @marks.any(marked => marked.verdict is
 // Whether some group's change was worked out right, wherever it went. An old debt is only recalled.
 pub fn Marking.has_good_sum(self) -> Bool {
   @marks.any(marked => match marked.verdict {
-    :right => marked.call is not none
+    :right => marked.owed is :change(_)
     :wrong_row(owner) => @old_debt?.row != owner
     else => false
   })

@@ -3,7 +3,8 @@ import ./samples { first_call, ledger_of, marking_of, two_calls }
 test "the rows that paid or got money are marked from front to back" {
   marking = marking_of(ledger_of(two_calls, [(:third, 64), (:first, 25)]), 6000)
   expect marking.marks.map(marked => marked.row) == [:first, :third, :back]
-  expect marking.marks[0] == Mark { row: :first, call: first_call, sent: 2500, verdict: :bad_sum }
+  expect marking.marks[0]
+    == Mark { row: :first, owed: :change(first_call), sent: 2500, verdict: :bad_sum }
   expect marking.mistakes() == [:bad_sum, :wrong_row]
 }
 

@@ -46,7 +46,7 @@ pub type Stop {
   // Every debt that's asked about was shown earlier, and so was every fare in the driver's total.
   claim if @stage is :marked(marking) {
     (every marked in marking.marks {
-      if marked.call is some(call) { @earshot.heard.has(call) }
+      if marked.owed is :change(call) { @earshot.heard.has(call) }
     }) and marking.books.fares == @earshot.heard.sum(call => call.people * call.fare)
   }
   claim if @stage is :marked(marking) { marking == mark(@attempt(marking.total)) }
@@ -253,13 +253,12 @@ pub proof fn old_debt_is_asked_about_once(stop: Stop, marking: Marking) {
 
   claim marking.marks.all_distinct(marked => marked.row)
   claim every marked in marking.marks {
-    if marked.old_debt is some(debt) { stop.script.old_debt == debt and marked.row == debt.row }
+    if marked.owed is :old_debt(debt) { stop.script.old_debt == debt and marked.row == debt.row }
   }
 
   claim if stop.script.old_debt is some(debt) {
     any marked in marking.marks {
-      marked.old_debt == debt
-        and marked.call is none
+      marked.owed == :old_debt(debt)
         and (marked.verdict == :right) == (stop.sent.get(debt.row) == debt.cents)
     }
   }

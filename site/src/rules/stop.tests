@@ -168,6 +168,6 @@ test "whatever the player does, they're asked about just the calls that were on 
   }
 
   :marked(marking) = stop.stage else panic("not marked")
-  asked = marking.marks.filter_map(marked => marked.call)
+  asked = marking.marks.filter_map(marked => marked.owed.call())
   expect asked.size == shown.size and asked.all(call => shown.has(call))
 }

@@ -119,9 +119,13 @@ pub fn Trip.debts_paid_right(self) -> List<Bool> {
   var outcomes = List<Bool>()
   for at, marking in markings {
     for marked in marking.marks {
-      if marked.call is none { continue }
-      repaid = markings.get(at + 1)?.marks.first_where(later => later.old_debt?.row == marked.row)
-      outcomes.push(marked.verdict == :right and (repaid is none or repaid?.verdict == :right))
+      if marked.owed is not :change(_) { continue }
+      is_repaid = match markings.get(at + 1)?.mark_for(marked.row) {
+        some(later) if later.owed is :old_debt(_) => later.verdict == :right
+        else => true
+      }
+
+      outcomes.push(marked.verdict == :right and is_repaid)
     }
   }
 

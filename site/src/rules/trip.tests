@@ -180,7 +180,8 @@ test "a debt that waits is asked about once more even if it's forgotten, and non
   var trip = Trip(seed, progress, runs_short: true), shown: Debt? = none
   for _ in 0..4 {
     forget_everyone(edit trip)
-    asked = trip.markings()[trip.earlier.size].marks.filter_map(marked => marked.old_debt)
+    asked = trip.markings()[trip.earlier.size].marks
+      .filter_map(marked => if marked.owed is :old_debt(debt) { some(debt) } else { none })
     expect asked.size <= 1 and asked.first() == shown
     expect shown is none or trip.waiting()?.row != shown?.row
     shown = trip.waiting()

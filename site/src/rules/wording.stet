@@ -15,21 +15,18 @@ pub fn working(call: Call) -> Text {
   "{rands(call.handed())} − {fares} = {rands(call.change())}"
 }
 
-fn owed(mark: Mark) -> Int? {
-  if mark.call is some(call) { call.change() } else { mark.old_debt.map(debt => Int(debt.cents)) }
-}
-
 // The right answer needs no explanation, so that's empty.
 pub fn explain(mark: Mark) -> Text {
   amount = mark.sent else 0
   sent = "You sent {rands(amount)}"
   match mark.verdict {
     :right => ""
-    :bad_sum | :misremembered => "{sent}, which is {how_far_out(amount, owed(mark) else 0)}."
+    :bad_sum | :misremembered =>
+      "{sent}, which is {how_far_out(amount, mark.owed.debt()?.cents else 0)}."
     :miscounted(counted) => "{sent}, which would be right for {count_people(counted)}."
     :wrong_note(assumed) => "{sent}, which would be right from {assumed.words}."
     :wrong_row(owner) => "{sent}, which is the {owner.label}’s change."
-    :sent_elsewhere(receiver) if mark.old_debt is not none =>
+    :sent_elsewhere(receiver) if mark.owed is :old_debt(_) =>
       "You remembered the amount, but it went to the {receiver.label}."
     :sent_elsewhere(receiver) => "Your sum was right, but it went to the {receiver.label}."
     :forgotten => "You sent nothing back."
@@ -51,7 +48,7 @@ pub fn explain_total(marking: Marking) -> Text {
 }
 
 pub fn total_working(marking: Marking, fare: Int) -> Text {
-  people = marking.marks.sum(mark => mark.call?.people else 0)
+  people = marking.marks.sum(mark => mark.owed.call()?.people else 0)
   "{people} × {rands(fare)} = {rands(marking.books.fares)}"
 }
 
@@ -72,11 +69,11 @@ table reminder_from(row: Row) -> Str {
 }
 
 pub fn reaction(mark: Mark) -> Text {
-  due = owed(mark) else return "What’s this for?"
+  due = mark.owed.debt()?.cents else return "What’s this for?"
   match mark.verdict {
     :right => thanks_from(mark.row)
-    :miscounted(counted) if mark.call is some(call) => "I paid for {call.people}, not {counted}!"
-    :wrong_note(_) if mark.call is some(call) => "I gave you {call.tender.words}!"
+    :miscounted(counted) if mark.owed is :change(call) => "I paid for {call.people}, not {counted}!"
+    :wrong_note(_) if mark.owed is :change(call) => "I gave you {call.tender.words}!"
     :bad_sum | :misremembered | :miscounted(_) | :wrong_note(_) =>
       "This is {how_far_out(mark.sent else 0, due)}!"
     :wrong_row(_) | :not_owed => "This isn’t mine!"

@@ -3,8 +3,7 @@ import ./samples { back_call, ledger_of, marking_of, next_ledger, two_calls }
 
 // The back row paid for three with R100, and is owed R64. The driver should hold R60.
 fn words_for(row: Row, amounts: [(Row, Int)]) -> (Text, Text) {
-  marks = marking_of(ledger_of(two_calls, amounts), 6000).marks
-  marked = marks.first_where(it => it.row == row) else panic("not marked")
+  marked = marking_of(ledger_of(two_calls, amounts), 6000).mark_for(row) else panic("not marked")
   (reaction(marked), explain(marked))
 }
 
@@ -52,8 +51,7 @@ test "the headline says which kinds of mistake there were" {
 }
 
 fn words_for_old_debt(amounts: [(Row, Int)]) -> (Text, Text) {
-  marks = marking_of(next_ledger(amounts), 6000).marks
-  marked = marks.first_where(it => it.row == :back) else panic("not marked")
+  marked = marking_of(next_ledger(amounts), 6000).mark_for(:back) else panic("not marked")
   (reaction(marked), explain(marked))
 }
 

@@ -35,10 +35,10 @@ pub view Review(trip: Trip, marking: Marking) {
 }
 
 view RowResult(trip: Trip, mark: Mark) {
-  (call, working) = match (mark.call, mark.old_debt) {
-    (some(paid), _) => (paid.words(), wording.working(paid))
-    (_, some(debt)) => ("Owed from {trip.route.stops[trip.earlier.size - 1]}", rands(debt.cents))
-    else => ("", "")
+  (call, working) = match mark.owed {
+    :change(paid) => (paid.words(), wording.working(paid))
+    :old_debt(debt) => ("Owed from {trip.route.stops[trip.earlier.size - 1]}", rands(debt.cents))
+    :nothing => ("", "")
   }
 
   <Result

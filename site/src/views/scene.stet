@@ -36,8 +36,7 @@ pub view Scene(trip: Trip) {
             :marked(_) if trip.waiting() is some(debt) and debt.row == row => {
               <p class="bubble demand">"{debt.words()}!"</p>
             }
-            :marked(marking) => if marking.marks.first_where(mark => mark.row == row)
-                is some(mark) {
+            :marked(marking) => if marking.mark_for(row) is some(mark) {
               <Reaction mark={mark}/>
             }
           }

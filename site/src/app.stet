@@ -29,7 +29,7 @@ task scroll_to_top {
 
 // In a short window, reaching a button scrolls the taxi out of sight, so each call brings it back.
 task scroll_to_call {
-  run while game.turn is not none
+  run while game.shout is not none
 
   Window.scroll("html", 0, 0)
   Window.scroll_into_view("call")

@@ -13,7 +13,7 @@ import ./voice { Voice }
 const gap_between_calls = 400ms
 const gap_at_start = 1s
 
-// How far the current turn has got.
+// How far the current shout has got.
 type Cue = quiet | calling | interrupted
 
 pub var trip: Trip? = none
@@ -23,7 +23,7 @@ pub var is_paused = false
 // The levels as they stood before the latest stop was marked.
 pub var progress_before = Progress {}
 var cue = Cue.quiet
-var turns_finished = 0
+var shouts_finished = 0
 var has_had_reading_time = false
 var has_shown_who_waits = false
 var is_tab_visible = true
@@ -31,14 +31,14 @@ var is_tab_visible = true
 pub live is_listening = @trip?.stop.stage == :listening
 pub live is_moving = @is_listening and not @is_paused
 
-pub live turn: Shout? = if @is_moving and @cue != :quiet {
+pub live shout: Shout? = if @is_moving and @cue != :quiet {
   @trip?.stop.earshot.on_show()
 } else {
   none
 }
 
-pub live heckle = if @cue == :interrupted { @turn?.heckle() } else { none }
-pub live can_finish_turn = @turn is not none and @has_had_reading_time
+pub live heckle = if @cue == :interrupted { @shout?.heckle() } else { none }
+pub live can_finish_shout = @shout is not none and @has_had_reading_time
 pub live is_showing_who_waits = @trip?.waiting() is not none
 pub live can_drive_on = not @is_showing_who_waits or @has_shown_who_waits
 
@@ -58,13 +58,13 @@ pub fn leave_trip() { @trip = none }
 pub fn set_paused(is_paused: Bool) { @is_paused = is_paused and @is_listening }
 
 // A call only counts as heard if it's on the screen, and has been there long enough to read.
-pub fn finish_turn() {
-  claim if old @turn is none or not old @has_had_reading_time { identical(@trip, old @trip) }
+pub fn finish_shout() {
+  claim if old @shout is none or not old @has_had_reading_time { identical(@trip, old @trip) }
 
-  if not @can_finish_turn { return }
-  if edit @trip is some(trip) { trip.stop.finish_turn() }
+  if not @can_finish_shout { return }
+  if edit @trip is some(trip) { trip.stop.finish_shout() }
   @cue = :quiet
-  @turns_finished += 1
+  @shouts_finished += 1
 }
 
 pub fn send(row: Row, amount: Amount) {
@@ -116,9 +116,9 @@ pub fn drive_on() {
 }
 
 // After a pause, the call that was cut short is shown again from its start.
-task play_turn {
+task play_shout {
   run while @is_moving
-  restart on @turns_finished, saved.pace
+  restart on @shouts_finished, saved.pace
 
   @cue = :quiet
   is_first = @trip?.stop.earshot.heard.size == 0
@@ -128,15 +128,15 @@ task play_turn {
   await sleep(before_heckle)
   @cue = :interrupted
   await sleep((saved.pace.call_time else return) - before_heckle)
-  finish_turn()
+  finish_shout()
 }
 
 // A call that's cut short leaves the screen, so its time starts afresh when it comes back.
 task time_reading {
-  restart on @turn
+  restart on @shout
 
   @has_had_reading_time = false
-  if @turn is none { return }
+  if @shout is none { return }
   await sleep(reading_time)
   @has_had_reading_time = true
 }
@@ -156,11 +156,11 @@ task watch_tab {
   }
 }
 
-task say_call {
+task say_shout {
   run while saved.is_spoken
-  restart on @turn
+  restart on @shout
 
-  if @turn is some(turn) { Voice.say(turn.words()) } else { Voice.hush() }
+  if @shout is some(shout) { Voice.say(shout.words()) } else { Voice.hush() }
 }
 
 // A call that plays in a hidden tab hasn't been shown to anyone.

@@ -1,7 +1,7 @@
 // What has left the bag on a trip, and why right change balances it. Nothing here runs.
 import ./call { Row }
 import ./debt { Debt }
-import ./fairness { got_its_due, right_change_adds_up }
+import ./ledger { right_change_adds_up }
 import ./stop { Stop }
 import ./trip { Trip }
 
@@ -25,7 +25,7 @@ pub spec fn was_heard_at(stop: Stop, debt: Debt) -> Bool {
 }
 
 pub spec fn is_change_right(stop: Stop) -> Bool {
-  every row: Row { got_its_due(stop.ledger(), row) }
+  every row: Row { stop.ledger().got_its_due(row) }
 }
 
 // Nobody who gave every row just its due is told that the bag is out, even if debts waited.

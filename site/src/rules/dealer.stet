@@ -53,10 +53,10 @@ pub spec fn is_on_route(call: Call, route: Route, fare: Fare) -> Bool {
 }
 
 pub spec fn Script.is_dealt_for(self, progress: Progress, fare: Fare) -> Bool {
-  callers = if @old_debt is none or progress.debts() == 1 {
-    progress.debts()
+  callers = if @old_debt is none or progress.memory_level() == 1 {
+    progress.memory_level()
   } else {
-    progress.debts() - 1
+    progress.memory_level() - 1
   }
 
   @turns.size == callers and every call: Call {
@@ -77,10 +77,15 @@ pub fn deal(edit rng: Rng, progress: Progress, fare: Fare, old_debt: Debt? = non
 
   route = route_at(progress.sums_level())
   has_latecomer = rng.chance(0.35)
-  callers = if old_debt is none { progress.debts() } else { max(progress.debts() - 1, 1) }
+  callers = if old_debt is none {
+    progress.memory_level()
+  } else {
+    max(progress.memory_level() - 1, 1)
+  }
+
   free_rows = Row.all.filter(row => old_debt?.row != row)
   rows = rng.sample(free_rows, callers + if has_latecomer { 1 } else { 0 })
-  shouts = rng.sample(heckles, rows.size)
+  heckle_words = rng.sample(heckles, rows.size)
 
   // The smallest row has the fewest calls to choose from, so it chooses first.
   var calls = List<Call>()
@@ -100,7 +105,7 @@ pub fn deal(edit rng: Rng, progress: Progress, fare: Fare, old_debt: Debt? = non
 
     call = calls.first_where(it => it.row == row) else panic("Every row has chosen a call.")
     is_heckled = index == rows.size - 1 or rng.chance(0.4)
-    heckle = if is_heckled { some(choose_heckle(edit rng, row, shouts[index])) } else { none }
+    heckle = if is_heckled { some(choose_heckle(edit rng, row, heckle_words[index])) } else { none }
     turns.push(Turn { call, heckle })
   }
 

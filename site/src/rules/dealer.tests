@@ -10,7 +10,8 @@ fn all_calls(script: Script) -> List<Call> {
   calls
 }
 
-// A trip keeps its fare while the sums level moves, so any route's fare may meet any level.
+// A trip keeps its fare while the sums level moves. It never deals from more than two levels below
+// its start, but the dealer doesn't know that, so this tries every route's fare at every level.
 test "the debts follow the memory level, and the sums follow the sums level" (
   seed: Int,
   progress: Progress,
@@ -21,7 +22,7 @@ test "the debts follow the memory level, and the sums follow the sums level" (
   for fare in route_at(departure).fares {
     script = deal(edit rng, progress, fare)
     calls = all_calls(script)
-    expect script.turns.size == progress.debts()
+    expect script.turns.size == progress.memory_level()
     expect Set.of(calls.map(call => call.row)).size == calls.size
     for call in calls {
       expect call.fare == fare and call.people <= route.largest_group
@@ -49,7 +50,7 @@ test "on a route's own fares, no two rows are owed the same" (seed: Int, progres
   }
 }
 
-// The three steps that a trip can move the sums by make at most two levels.
+// A trip's own stops move the sums by at most three steps, which make at most two levels.
 test "at any stop of any trip, change that's R10 out is a bad sum" (seed: Int, progress: Progress) {
   var rng = random.new(seed)
   level = progress.sums_level()
@@ -125,7 +126,7 @@ test "an old debt takes the place of one call, but never the only one, and its r
 ) {
   var rng = random.new(seed)
   script = deal(edit rng, progress, 1200, old_debt: old_debt)
-  expect script.turns.size == [1, 1, 2, 3, 4][progress.debts() - 1]
+  expect script.turns.size == [1, 1, 2, 3, 4][progress.memory_level() - 1]
   expect script.old_debt == old_debt and all_calls(script).all(call => call.row != old_debt.row)
 }
 

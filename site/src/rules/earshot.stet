@@ -36,8 +36,8 @@ pub fn Earshot.on_show(self) -> Shout? {
   if @reminder is some(debt) { :reminder(debt) } else { :turn(try @coming.first()) }
 }
 
-// Call this once the turn that's on show has had its time on the screen.
-pub fn Earshot.finish_turn(edit self) {
+// Call this once the shout that's on show has had its time on the screen.
+pub fn Earshot.finish_shout(edit self) {
   claim every call in @heard { old @heard.has(call) or (old self).on_show()?.call() == call }
   claim every call in old @heard { @heard.has(call) }
   claim if (old self).on_show() is some(:turn(turn)) { @heard.has(turn.call) }

@@ -73,15 +73,15 @@ pub proof fn marks_match_the_books(attempt: Attempt) {
   require calls.all_distinct(call => call.row)
 
   spec marking = mark(attempt)
-  claim is_permutation(marking.debts(), calls)
-  claim every call in calls { marking.debts().count_of(call) == 1 }
-  claim marking.debts().sum(call => call.change()) == marking.books.owed
+  claim is_permutation(marking.calls_asked_about(), calls)
+  claim every call in calls { marking.calls_asked_about().count_of(call) == 1 }
+  claim marking.calls_asked_about().sum(call => call.change()) == marking.books.owed
 
-  debts_are_distinct(marking.marks)
-  same_items_once_each(marking.debts(), calls)
+  calls_are_distinct(marking.marks)
+  same_items_once_each(marking.calls_asked_about(), calls)
 }
 
-proof fn debts_are_distinct(marks: [Mark]) {
+proof fn calls_are_distinct(marks: [Mark]) {
   require marks.all_distinct(marked => marked.row)
   require every marked in marks {
     if marked.owed is :change(call) { call.row == marked.row }
@@ -89,11 +89,13 @@ proof fn debts_are_distinct(marks: [Mark]) {
 
   claim marks.filter_map(marked => marked.owed.call()).all_distinct(call => call.row)
 
-  if marks.size > 0 { debts_are_distinct(marks[..marks.size - 1]) }
+  if marks.size > 0 { calls_are_distinct(marks[..marks.size - 1]) }
 }
 
-// The debts that the review asks about, apart from an old one.
-pub spec fn Marking.debts(self) -> [Call] { @marks.filter_map(marked => marked.owed.call()) }
+// The review also asks about any old debt, but that has no call.
+pub spec fn Marking.calls_asked_about(self) -> [Call] {
+  @marks.filter_map(marked => marked.owed.call())
+}
 
 fn mark_row(ledger: Ledger, row: Row) -> Mark? {
   verdict = try judge(ledger, row)

@@ -9,7 +9,7 @@ pub const steps_per_level = 2
 pub type SumsLevel = Int where 1 <= it <= 8
 
 // The memory level is the number of debts that are open at once, so it ends at one for each row.
-pub type Debts = Int where 1 <= it <= 5
+pub type MemoryLevel = Int where 1 <= it <= 5
 
 type SumsStep = Int where 0 <= it <= 15
 type MemoryStep = Int where 0 <= it <= 9
@@ -26,13 +26,15 @@ pub fn top_level(skill: Skill) -> Int {
 
 pub fn Progress.sums_level(self) -> SumsLevel { @sums / steps_per_level + 1 }
 
-pub fn Progress.debts(self) -> Debts { @memory / steps_per_level + 1 }
+pub fn Progress.memory_level(self) -> MemoryLevel { @memory / steps_per_level + 1 }
 
 pub fn Progress.step(self, skill: Skill) -> Int {
   if skill == :sums { @sums } else { @memory }
 }
 
-pub fn Progress.level(self, skill: Skill) -> Int { @step(skill) / steps_per_level + 1 }
+pub fn Progress.level(self, skill: Skill) -> Int {
+  if skill == :sums { @sums_level() } else { @memory_level() }
+}
 
 pub fn move_for(skill: Skill, marking: Marking) -> Move {
   is_faulted = marking.counts_against(skill)

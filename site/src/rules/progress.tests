@@ -52,9 +52,10 @@ test "hearing the calls again earns no memory step, and excuses no mistake" {
 }
 
 test "two steps make a level" {
-  expect (Progress {}.sums_level(), Progress {}.debts()) == (1, 2)
-  expect (Progress { sums: 1, memory: 1 }.sums_level(), Progress { memory: 1 }.debts()) == (1, 1)
-  expect (Progress { sums: 15 }.sums_level(), Progress { memory: 9 }.debts()) == (8, 5)
+  expect (Progress {}.sums_level(), Progress {}.memory_level()) == (1, 2)
+  expect (Progress { sums: 1, memory: 1 }.sums_level(), Progress { memory: 1 }.memory_level())
+    == (1, 1)
+  expect (Progress { sums: 15 }.sums_level(), Progress { memory: 9 }.memory_level()) == (8, 5)
 }
 
 test "choosing one level leaves the other alone" {

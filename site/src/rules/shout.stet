@@ -1,4 +1,5 @@
-// What a row says while the player listens.
+// What a row says while the player listens. That's a group's turn to call, or a waiting row's
+// reminder of the old debt. A heckle is no shout of its own, and comes with a turn.
 import ./call { Call, Row }
 import ./dealer { Heckle, Turn }
 import ./debt { Debt }

@@ -100,7 +100,7 @@ fn Stop.attempt(self, total: Amount?) -> Attempt {
   Attempt { ledger: @ledger(), total, was_repeated: @was_repeated }
 }
 
-pub fn Stop.finish_turn(edit self) {
+pub fn Stop.finish_shout(edit self) {
   claim if old @earshot.reminder is not none {
     @earshot.queue() == (old @earshot).queue()
   } else if old @stage is :listening {
@@ -111,7 +111,7 @@ pub fn Stop.finish_turn(edit self) {
   claim identical(@sent, old @sent) and @was_repeated == old @was_repeated
 
   if @stage is not :listening { return }
-  @earshot.finish_turn()
+  @earshot.finish_shout()
   if @earshot.on_show() is none { @stage = :giving_change }
 }
 
@@ -233,14 +233,14 @@ pub fn Stop.tell_driver(edit self, total: Amount?) -> Marking? {
 pub proof fn every_call_is_asked_about_once(stop: Stop, marking: Marking) {
   require stop.stage == :marked(marking)
 
-  claim is_permutation(marking.debts(), stop.earshot.heard)
-  claim every turn in stop.script.turns { marking.debts().count_of(turn.call) == 1 }
+  claim is_permutation(marking.calls_asked_about(), stop.earshot.heard)
+  claim every turn in stop.script.turns { marking.calls_asked_about().count_of(turn.call) == 1 }
   claim if stop.script.latecomer is some(turn) and stop.sent.size > 0 {
-    marking.debts().count_of(turn.call) == 1
+    marking.calls_asked_about().count_of(turn.call) == 1
       or (stop.sent.has(turn.call.row) and not stop.earshot.heard.has(turn.call))
   }
 
-  claim marking.debts().sum(call => call.change()) == marking.books.owed
+  claim marking.calls_asked_about().sum(call => call.change()) == marking.books.owed
 
   prove every turn in stop.script.turns { stop.earshot.heard.has(turn.call) }
 

@@ -7,7 +7,7 @@ const with_latecomer = Script([Turn { call: back_call }], latecomer: Turn { call
 
 fn after_first_call() -> Stop {
   var stop = Stop(with_latecomer)
-  stop.finish_turn()
+  stop.finish_shout()
   stop
 }
 
@@ -21,7 +21,7 @@ test "the latecomer cuts in after the first change, and is then owed too" {
   var stop = after_first_call()
   stop.send(:back, 6400)
   expect stop.stage == :listening and stop.earshot.on_show()?.call() == first_call
-  stop.finish_turn()
+  stop.finish_shout()
   expect rows_marked(edit stop) == [:first, :back]
 }
 
@@ -36,7 +36,7 @@ test "right change that goes to the latecomer's row is still a wrong row" {
 
   // The player pays whoever calls, and then gives the driver a bad sum.
   if stop.earshot.on_show() is some(:turn(turn)) {
-    stop.finish_turn()
+    stop.finish_shout()
     stop.send(turn.call.row, Amount(turn.call.change()))
   }
 
@@ -62,7 +62,7 @@ test "change can be sent, taken back and sent again without any call coming on" 
     back_call,
   ]
   var stop = Stop(Script(calls.map(call => Turn { call })))
-  for _ in calls { stop.finish_turn() }
+  for _ in calls { stop.finish_shout() }
   for row, amount in sent_in_rands([(:front, 8), (:second, 26), (:back, 64)]) {
     stop.send(row, amount)
     expect stop.stage == :giving_change
@@ -82,18 +82,18 @@ test "a call that's repeated is owed only once" {
   var stop = after_first_call()
   stop.repeat_calls()
   expect stop.earshot.on_show()?.call() == back_call
-  stop.finish_turn()
+  stop.finish_shout()
   expect stop.earshot.heard == [back_call] and stop.was_repeated
 }
 
 test "a replay after the latecomer has both calls, and each is still owed once" {
   var stop = after_first_call()
   stop.send(:back, 6400)
-  stop.finish_turn()
+  stop.finish_shout()
   stop.repeat_calls()
   for call in [back_call, first_call] {
     expect stop.earshot.on_show()?.call() == call
-    stop.finish_turn()
+    stop.finish_shout()
   }
 
   stop.finish_change()
@@ -109,7 +109,7 @@ test "a replay begins with the old debt, which is marked but stays out of the bo
     if is_replay { stop.repeat_calls() }
     while stop.earshot.on_show() is some(shout) {
       shown.push((shout.row(), shout.words()))
-      stop.finish_turn()
+      stop.finish_shout()
     }
   }
 
@@ -136,7 +136,7 @@ test "paying the old debt brings on the latecomer, like any other change" {
       old_debt: back_debt,
     )
   )
-  stop.finish_turn()
+  stop.finish_shout()
   stop.send(:back, 6400)
   expect stop.earshot.on_show()?.call() == next_calls[1]
 }
@@ -148,16 +148,16 @@ test "a stop is marked only once" {
   expect stop.tell_driver(3600) is none
 }
 
-type Step = finish_turn | send(Row, Amount) | take_back(Row) | repeat | finish | go_back | tell
+type Step = finish_shout | send(Row, Amount) | take_back(Row) | repeat | finish | go_back | tell
 
 test "whatever the player does, they're asked about just the calls that were on show" (
   steps: List<Step>,
 ) {
   var stop = Stop(with_latecomer), shown = Set<Call>()
-  for step in steps + [:finish_turn, :finish_turn, :finish, :tell] {
+  for step in steps + [:finish_shout, :finish_shout, :finish, :tell] {
     if stop.earshot.on_show() is some(:turn(turn)) { shown.add(turn.call) }
     match step {
-      :finish_turn => stop.finish_turn()
+      :finish_shout => stop.finish_shout()
       :send(row, amount) => stop.send(row, amount)
       :take_back(row) => stop.take_back(row)
       :repeat => stop.repeat_calls()

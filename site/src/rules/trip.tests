@@ -5,7 +5,7 @@ import ./samples { back_call, back_debt, next_calls }
 import ./wording { bag_count, headline }
 
 fn forget_everyone(edit trip: Trip) {
-  while trip.stop.stage is :listening { trip.stop.finish_turn() }
+  while trip.stop.stage is :listening { trip.stop.finish_shout() }
   trip.stop.finish_change()
   _ = trip.stop.tell_driver(none)
 }
@@ -82,7 +82,7 @@ fn redeal(edit trip: Trip, calls: [Call], latecomer: Turn? = none) {
 
 fn pay_everyone(edit stop: Stop) {
   while stop.stage is :listening {
-    stop.finish_turn()
+    stop.finish_shout()
     for call in copy stop.earshot.heard { stop.send(call.row, call.change()) }
   }
 
@@ -148,7 +148,9 @@ test "at one open debt, a row still calls beside the old one" (seed: Int) {
   progress = Progress {}.after(play(edit trip, slip: (:front, none)))
   trip.drive_on(progress)
   [turn] = trip.stop.script.turns else panic("not one call")
-  expect progress.debts() == 1 and turn.call.row != :back and trip.stop.script.old_debt == back_debt
+  expect progress.memory_level() == 1
+    and turn.call.row != :back
+    and trip.stop.script.old_debt == back_debt
 }
 
 test "a debt that waited counts once, and is right only if it was right both times" {

@@ -60,7 +60,7 @@ table thanks_from(row: Row) -> Str {
   :back   => "Lekker, thanks!"
 }
 
-table reminder_from(row: Row) -> Str {
+table complaint_from(row: Row) -> Str {
   :front  => "And my change, my kind?"
   :first  => "Uxolo, my change?"
   :second => "Gaatjie! My change!"
@@ -78,7 +78,7 @@ pub fn reaction(mark: Mark) -> Text {
       "This is {how_far_out(mark.sent else 0, due)}!"
     :wrong_row(_) | :not_owed => "This isn’t mine!"
     :sent_elsewhere(_) => "Hey, that’s my change!"
-    :forgotten => reminder_from(mark.row)
+    :forgotten => complaint_from(mark.row)
   }
 }
 

@@ -37,7 +37,7 @@ pub view Ladder(skill: Skill) {
 pub fn level_in_words(progress: Progress, skill: Skill) -> Text {
   match skill {
     :sums => "level {progress.sums_level()}"
-    :memory => progress.debts().with_noun("open debt", "open debts")
+    :memory => progress.memory_level().with_noun("open debt", "open debts")
   }
 }
 

@@ -10,14 +10,16 @@ pub view Poster(destination: Str, children: view()) {
         aria-label="A minibus taxi. Someone in the back row calls “Three from a hundred!”"
       >
         <Minibus/>
-        <Shout x={10} y={52} width={200} tail={190} color="#ffc629">"{destination}!"</Shout>
-        <Shout x={286} y={34} width={266} tail={470} color="#f6f1e4">"Three from a hundred!"</Shout>
+        <Bubble x={10} y={52} width={200} tail={190} color="#ffc629">"{destination}!"</Bubble>
+        <Bubble x={286} y={34} width={266} tail={470} color="#f6f1e4">
+          "Three from a hundred!"
+        </Bubble>
       </svg>
     </div>
   </header>
 }
 
-view Shout(x: Int, y: Int, width: Int, tail: Int, color: Literal, children: view()) {
+view Bubble(x: Int, y: Int, width: Int, tail: Int, color: Literal, children: view()) {
   <rect x={x} y={y} width={width} height="48" rx="16" fill={color}/>
   <path d="M{tail - 24} {y + 46}h22l6 30z" fill={color}/>
   <text x={x + width / 2} y={y + 32}>children()</text>

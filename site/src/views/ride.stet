@@ -65,9 +65,9 @@ view Listening(is_reminder: Bool) {
       // With `disabled`, the button would lose the keyboard's focus while it waits.
       <button
         class="primary large"
-        aria-disabled={not game.can_finish_turn}
+        aria-disabled={not game.can_finish_shout}
         autofocus
-        on.click={game.finish_turn()}
+        on.click={game.finish_shout()}
       >
         "Got it"
       </button>

@@ -18,15 +18,15 @@ pub view Scene(trip: Trip) {
     <p class="fare">"Fare " <strong>{rands(trip.fare)}</strong> " each"</p>
     <div class="taxi">
       <Taxi
-        call={game.turn?.call()}
-        lit_row={if game.is_listening { game.turn?.row() } else { answer.row }}
+        call={game.shout?.call()}
+        lit_row={if game.is_listening { game.shout?.row() } else { answer.row }}
       />
     </div>
     <div class="lanes" aria-live={if game.is_listening { "assertive" } else { "off" }}>
       for row in Row.all key row.name {
         <div class="lane">
           match trip.stop.stage {
-            :listening => <Shouts row={row}/>
+            :listening => <Voices row={row}/>
             :giving_change => <RowPicker row={row} sent={trip.stop.sent.get(row)}/>
             :paying_driver => if row == :front {
               <p class="bubble">
@@ -46,14 +46,14 @@ pub view Scene(trip: Trip) {
   </section>
 }
 
-view Shouts(row: Row) {
-  if game.turn is some(turn) and turn.row() == row { <CallBubble shout={turn}/> }
+view Voices(row: Row) {
+  if game.shout is some(shout) and shout.row() == row { <ShoutBubble shout={shout}/> }
   if game.heckle is some(heckle) and heckle.row == row {
     <p class="bubble heckle">{heckle.words}</p>
   }
 }
 
-view CallBubble(shout: Shout) {
+view ShoutBubble(shout: Shout) {
   <div id="call" class="bubble call">
     <p class="caller">{shout.row().label}</p>
     <p class="words">"{shout.words()}!"</p>

@@ -1,13 +1,8 @@
-// A trip is four stops on one route, at one fare.
+// A trip is four stops on one route, at one fare. This drives it, and cash_up.stet adds it up.
 import random { Rng }
-import ./bag { debts_follow_on, sent_at }
-import ./books { Books }
-import ./call { Call, Fare }
+import ./call { Fare }
 import ./dealer { deal }
 import ./debt { Debt, debt_to_wait }
-import ./lists { sums_agree }
-import ./marking { Marking }
-import ./mistake { Mistake }
 import ./progress { Progress }
 import ./routes { Route, route_at, stops_per_trip }
 import ./stop { Stop }
@@ -36,7 +31,7 @@ pub fn Trip.new(seed: Int, progress: Progress, runs_short: Bool = false) -> Trip
     and result.stop.earshot.heard.is_empty()
   claim result.started_at == progress and result.earlier.is_empty()
   claim result.runs_short == runs_short and result.stop.script.old_debt is none
-  claim debts_follow_on(result.earlier + [result.stop])
+  claim debts_follow_on(result.stops())
   claim before deal(_, dealt_for, _) { dealt_for == progress }
 
   var rng = random.new(seed)
@@ -44,6 +39,13 @@ pub fn Trip.new(seed: Int, progress: Progress, runs_short: Bool = false) -> Trip
   fare = rng.choice(route.fares) else panic("Every route has a fare.")
   stop = Stop(deal(edit rng, progress, fare))
   Trip { route, fare, started_at: progress, runs_short, stop, earlier: [], rng }
+}
+
+// The stops so far, ending with the one that the taxi is at.
+pub fn Trip.stops(self) -> List<Stop> {
+  claim identical(result, @earlier + [@stop])
+
+  @earlier + [@stop]
 }
 
 pub fn Trip.is_at_last_stop(self) -> Bool { @earlier.size == stops_per_trip - 1 }
@@ -79,7 +81,7 @@ pub fn Trip.levels_to_deal(self, progress: Progress) -> Progress {
 // The levels can move between stops, but the fare stays the same.
 pub fn Trip.drive_on(edit self, progress: Progress) {
   claim if old @stop.stage is :marked(_) and old @earlier.size < stops_per_trip - 1 {
-    identical(@earlier, old @earlier + [old @stop])
+    identical(@earlier, (old self).stops())
       and @stop.script.is_dealt_for(@levels_to_deal(progress), @fare)
       and @stop.script.old_debt == (old self).waiting()
       and @stop.earshot.heard.is_empty()
@@ -89,11 +91,8 @@ pub fn Trip.drive_on(edit self, progress: Progress) {
 
   claim @fare == old @fare and @route == old @route and @started_at == old @started_at
   claim @runs_short == old @runs_short
-  claim if debts_follow_on(old @earlier + [old @stop]) { debts_follow_on(@earlier + [@stop]) }
+  claim if debts_follow_on((old self).stops()) { debts_follow_on(@stops()) }
   claim before deal(_, dealt_for, _) { dealt_for == (old self).levels_to_deal(progress) }
-  claim before deal(_, dealt_for, _) {
-    dealt_for.sums_level() >= (old @started_at).sums_level() - 2
-  }
 
   if @stop.stage is not :marked(_) or @is_at_last_stop() { return }
   waiting = @waiting()
@@ -102,93 +101,13 @@ pub fn Trip.drive_on(edit self, progress: Progress) {
   @earlier.push(replace(edit @stop, next))
 }
 
-fn Trip.stops(self) -> List<Stop> { @earlier + [@stop] }
-
-pub fn Trip.markings(self) -> List<Marking> {
-  claim result.size == @earlier.size + if @stop.stage is :marked(_) { 1 } else { 0 }
-  claim every at, marking in result { (@earlier + [@stop])[at].stage == :marked(marking) }
-
-  @stops().filter_map(stop => if stop.stage is :marked(marking) { some(marking) } else { none })
-}
-
-pub fn Trip.mistakes(self) -> List<Mistake> { @markings().flat_map(marking => marking.mistakes()) }
-
-// Whether each call's debt was paid right. One that waited has to be right at the next stop too.
-pub fn Trip.debts_paid_right(self) -> List<Bool> {
-  markings = @markings()
-  var outcomes = List<Bool>()
-  for at, marking in markings {
-    for marked in marking.marks {
-      if marked.owed is not :change(_) { continue }
-      is_repaid = match markings.get(at + 1)?.mark_for(marked.row) {
-        some(later) if later.owed is :old_debt(_) => later.verdict == :right
-        else => true
-      }
-
-      outcomes.push(marked.verdict == :right and is_repaid)
-    }
+// Each old debt is the change of a call that was heard at the stop before.
+pub spec fn debts_follow_on(stops: [Stop]) -> Bool {
+  every at, stop in stops {
+    if stop.script.old_debt is some(debt) { at > 0 and was_heard_at(stops[at - 1], debt) }
   }
-
-  outcomes
 }
 
-pub fn Trip.books(self) -> Books {
-  // Each call that was heard on the trip is counted exactly once.
-  claim result.handed == @sum_of_calls(call => call.tender.cents)
-  claim result.fares == @sum_of_calls(call => call.people * call.fare)
-  claim result.owed == @sum_of_calls(call => call.change())
-
-  Books.of(@stops().flat_map(stop => stop.earshot.heard))
-}
-
-pub spec fn Trip.sum_of_calls(self, cents: fn(Call) -> Int) -> Int {
-  @earlier.sum(stop => stop.earshot.heard.sum(cents)) + @stop.earshot.heard.sum(cents)
-}
-
-// The cash-up agrees with the books that the reviews showed.
-pub proof fn cash_up_adds_up_the_reviews(trip: Trip) {
-  require trip.stop.stage is :marked(_)
-
-  claim trip.books().handed == trip.markings().sum(marking => marking.books.handed)
-  claim trip.books().fares == trip.markings().sum(marking => marking.books.fares)
-  claim trip.books().owed == trip.markings().sum(marking => marking.books.owed)
-
-  spec stops = trip.earlier + [trip.stop]
-  spec markings = trip.markings()
-  sums_agree(
-    stops,
-    stop => stop.earshot.heard.sum(call => call.tender.cents),
-    markings,
-    marking => marking.books.handed,
-  )
-  sums_agree(
-    stops,
-    stop => stop.earshot.heard.sum(call => call.people * call.fare),
-    markings,
-    marking => marking.books.fares,
-  )
-  sums_agree(
-    stops,
-    stop => stop.earshot.heard.sum(call => call.change()),
-    markings,
-    marking => marking.books.owed,
-  )
-}
-
-// The change that has left the bag, whoever it went to. A row that had to wait got nothing at that
-// stop, whatever it was sent, since it's still owed all of its change at the next.
-pub fn Trip.sent_back(self) -> Int {
-  claim result >= 0 and result == sent_at(@earlier + [@stop], none)
-
-  stops = @stops()
-  var cents = 0
-  for at, stop in stops {
-    invariant cents >= 0 and cents == sent_at(stops[..at], stops.get(at)?.script.old_debt)
-
-    var paid = copy stop.sent
-    if stops.get(at + 1)?.script.old_debt is some(debt) { _ = paid.swap_remove(debt.row) }
-    cents += paid.values().sum(amount => Int(amount))
-  }
-
-  cents
+pub spec fn was_heard_at(stop: Stop, debt: Debt) -> Bool {
+  any call in stop.earshot.heard { call.row == debt.row and call.change() == debt.cents }
 }

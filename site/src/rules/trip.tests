@@ -1,5 +1,10 @@
-import ./call { Row }
+import ./bag { sent_back }
+import ./books { Books }
+import ./call { Call, Row }
+import ./cash_up { books_of, debts_paid_right, markings_of, mistakes_of }
 import ./dealer { Script, Turn }
+import ./marking { Marking }
+import ./mistake { Mistake }
 import ./money { Amount }
 import ./samples { back_call, back_debt, next_calls }
 import ./wording { bag_count, headline }
@@ -13,7 +18,7 @@ fn forget_everyone(edit trip: Trip) {
 test "the taxi doesn't drive on until the stop is marked" (seed: Int) {
   var trip = Trip(seed, Progress {})
   trip.drive_on(Progress {})
-  expect trip.earlier.is_empty() and trip.markings().is_empty()
+  expect trip.earlier.is_empty() and markings_of(trip).is_empty()
 }
 
 test "each stop follows the levels, at one fare, and there are only four" (seed: Int) {
@@ -24,12 +29,12 @@ test "each stop follows the levels, at one fare, and there are only four" (seed:
   }
 
   expect trip.route.destination() == "Atlantis" and trip.is_at_last_stop()
-  expect trip.markings().map(marking => marking.marks.size) == [1, 2, 3, 5]
+  expect markings_of(trip).map(marking => marking.marks.size) == [1, 2, 3, 5]
   expect trip.stop.earshot.heard.all(call => call.fare == trip.fare)
 
   // Eleven rows were forgotten, and the driver's total four times.
-  expect trip.mistakes() == List.filled(15, Mistake.forgotten)
-  expect trip.books().handed == trip.markings().sum(marking => marking.books.handed)
+  expect mistakes_of(trip) == List.filled(15, Mistake.forgotten)
+  expect books_of(trip).handed == markings_of(trip).sum(marking => marking.books.handed)
 }
 
 test "a trip that began at level 8 deals as level 6 does, however far the sums are lowered" (
@@ -168,11 +173,11 @@ test "a debt that waited counts once, and is right only if it was right both tim
     calls += trip.stop.earshot.heard.size
   }
 
-  expect trip.debts_paid_right().size == calls
-  expect trip.debts_paid_right().count(is_right => not is_right)
+  expect debts_paid_right(trip).size == calls
+  expect debts_paid_right(trip).count(is_right => not is_right)
     == if first == 6400 and second == 6400 { 0 } else { 1 }
-  expect trip.books().handed == trip.markings().sum(marking => marking.books.handed)
-  expect trip.books().owed == trip.markings().sum(marking => marking.books.owed)
+  expect books_of(trip).handed == markings_of(trip).sum(marking => marking.books.handed)
+  expect books_of(trip).owed == markings_of(trip).sum(marking => marking.books.owed)
 }
 
 test "a debt that waits is asked about once more even if it's forgotten, and none outlasts the trip" (
@@ -182,7 +187,7 @@ test "a debt that waits is asked about once more even if it's forgotten, and non
   var trip = Trip(seed, progress, runs_short: true), shown: Debt? = none
   for _ in 0..4 {
     forget_everyone(edit trip)
-    asked = trip.markings()[trip.earlier.size].marks
+    asked = markings_of(trip)[trip.earlier.size].marks
       .filter_map(marked => if marked.owed is :old_debt(debt) { some(debt) } else { none })
     expect asked.size <= 1 and asked.first() == shown
     expect shown is none or trip.waiting()?.row != shown?.row
@@ -224,7 +229,7 @@ fn trip_with(slips: [Slip], latecomer: Turn? = none, first_total: Amount = 1200)
 
 test "the bag balances when every answer is right" {
   trip = trip_with([])
-  expect in_rands(trip.books()) == [230, 120, 110]
+  expect in_rands(books_of(trip)) == [230, 120, 110]
   expect bag_count(trip) == "You sent back R110, so the bag balances."
 }
 
@@ -233,7 +238,7 @@ const ten_too_much = Slip { at: 2, row: :second, sent: 3600 }
 test "too much change leaves the bag short, and the books as they were" {
   trip = trip_with([ten_too_much])
   expect bag_count(trip) == "You sent back R120, so the bag is R10 short."
-  expect in_rands(trip.books()) == [230, 120, 110]
+  expect in_rands(books_of(trip)) == [230, 120, 110]
 }
 
 test "too little change leaves the bag over" {
@@ -249,7 +254,7 @@ test "money at a wrong row, or at one that never paid, has left the bag" {
   swapped =
     trip_with([Slip { at: 4, row: :front, sent: 1400 }, Slip { at: 4, row: :third, sent: 800 }])
   expect bag_count(swapped) == "You sent back R110, so the bag balances."
-  expect swapped.debts_paid_right() == [true, true, true, true, false, false]
+  expect debts_paid_right(swapped) == [true, true, true, true, false, false]
   expect bag_count(trip_with([Slip { at: 4, row: :second, sent: 800 }]))
     == "You sent back R118, so the bag is R8 short."
 }
@@ -268,7 +273,7 @@ test "the bag doesn't count what was replaced, taken back or told to the driver"
 test "a latecomer who gets nothing leaves the bag over" {
   late = Turn { call: Call { row: :back, people: 1, fare: 1200, tender: :fifty } }
   trip = trip_with([Slip { at: 4, row: :back, sent: none }], latecomer: late)
-  expect in_rands(trip.books()) == [280, 132, 148]
+  expect in_rands(books_of(trip)) == [280, 132, 148]
   expect bag_count(trip) == "You sent back R110, so the bag is R38 over."
 }
 
@@ -310,5 +315,5 @@ test "right answers balance the bag on any trip" (seed: Int, progress: Progress,
     trip.drive_on(progress)
   }
 
-  expect trip.mistakes().is_empty() and trip.sent_back() == trip.books().owed
+  expect mistakes_of(trip).is_empty() and sent_back(trip) == books_of(trip).owed
 }

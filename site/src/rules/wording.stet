@@ -1,5 +1,7 @@
 // Puts a marking into words: what each row shouts, what went wrong, and how that leaves the bag.
+import ./bag { Bag, sent_back }
 import ./call { Call, Row }
+import ./cash_up { books_of }
 import ./marking { Mark, Marking }
 import ./money { rands }
 import ./trip { Trip }
@@ -100,8 +102,8 @@ pub fn headline(marking: Marking) -> Str {
 
 pub fn bag_count(trip: Trip) -> Text {
   // The bag is out by exactly the gap between what the line says went back and the books' change.
-  spec gap = trip.sent_back() - trip.books().owed
-  spec said = rands(trip.sent_back())
+  spec gap = sent_back(trip) - books_of(trip).owed
+  spec said = rands(sent_back(trip))
   claim if gap > 0 {
     result == "You sent back {said}, so the bag is {rands(gap)} short."
   }
@@ -112,14 +114,12 @@ pub fn bag_count(trip: Trip) -> Text {
 
   claim if gap == 0 { result == "You sent back {said}, so the bag balances." }
 
-  (sent, due) = (trip.sent_back(), trip.books().owed)
-  state = if sent > due {
-    "is {rands(sent - due)} short"
-  } else if sent < due {
-    "is {rands(due - sent)} over"
-  } else {
-    "balances"
+  counted = Bag.of(trip)
+  state = match counted.balance {
+    :even => "balances"
+    :short(cents) => "is {rands(cents)} short"
+    :over(cents) => "is {rands(cents)} over"
   }
 
-  "You sent back {rands(sent)}, so the bag {state}."
+  "You sent back {rands(counted.sent_back)}, so the bag {state}."
 }

@@ -1,6 +1,7 @@
 // The end of a trip.
 import ../game
 import ../rules/advice { advice_for, commonest }
+import ../rules/cash_up
 import ../rules/money { rands }
 import ../rules/routes { route_at }
 import ../rules/trip { Trip }
@@ -11,8 +12,8 @@ import ./meters { Meters }
 import ./tally { Tally }
 
 pub view CashUp(trip: Trip) {
-  live markings = trip.markings()
-  live debts = trip.debts_paid_right()
+  live markings = cash_up.markings_of(trip)
+  live debts = cash_up.debts_paid_right(trip)
   live totals_right = @markings.count(marking => marking.total_verdict == :right)
 
   <main class="cash-up">
@@ -22,7 +23,7 @@ pub view CashUp(trip: Trip) {
     </header>
     <section class="sheet whole">
       <dl class="figures">
-        <div><dt>"The driver’s takings"</dt><dd>{rands(trip.books().fares)}</dd></div>
+        <div><dt>"The driver’s takings"</dt><dd>{rands(cash_up.books_of(trip).fares)}</dd></div>
         <div>
           <dt>"Debts paid right"</dt>
           <dd>"{@debts.count(is_right => is_right)} of {@debts.size}"</dd>
@@ -30,18 +31,18 @@ pub view CashUp(trip: Trip) {
         <div><dt>"Totals right"</dt><dd>"{@totals_right} of {@markings.size}"</dd></div>
       </dl>
       <div>
-        <BooksBar books={trip.books()}/>
+        <BooksBar books={cash_up.books_of(trip)}/>
         <p class="bag">{bag_count(trip)}</p>
       </div>
     </section>
     <section class="sheet">
       <h2>"What went wrong"</h2>
-      <Tally mistakes={trip.mistakes()}/>
+      <Tally mistakes={cash_up.mistakes_of(trip)}/>
     </section>
     <section class="sheet">
       <h2>"Where you stand"</h2>
       <Meters before={trip.started_at}/>
-      <p class="advice">{advice_for(commonest(trip.mistakes()))}</p>
+      <p class="advice">{advice_for(commonest(cash_up.mistakes_of(trip)))}</p>
     </section>
     <footer>
       <button class="primary large" on.click={if event.click_count < 2 { game.start_trip() }}>

@@ -13,6 +13,9 @@ import ./voice { Voice }
 const gap_between_calls = 400ms
 const gap_at_start = 1s
 
+// "Next stop" is held at least this long, so that a second press of Enter doesn't skip the review.
+const shortest_review = 600ms
+
 // How far the current shout has got.
 type Cue = quiet | calling | interrupted
 
@@ -25,10 +28,11 @@ pub var progress_before = Progress {}
 var cue = Cue.quiet
 var shouts_finished = 0
 var has_had_reading_time = false
-var has_shown_who_waits = false
+pub var has_held_review = false
 var is_tab_visible = true
 
 pub live is_listening = @trip?.stop.stage == :listening
+live is_reviewing = @trip?.stop.stage is some(:marked(_))
 pub live is_moving = @is_listening and not @is_paused
 
 pub live shout: Shout? = if @is_moving and @cue != :quiet {
@@ -40,7 +44,6 @@ pub live shout: Shout? = if @is_moving and @cue != :quiet {
 pub live heckle = if @cue == :interrupted { @shout?.heckle() } else { none }
 pub live can_finish_shout = @shout is not none and @has_had_reading_time
 pub live is_showing_who_waits = @trip?.waiting() is not none
-pub live can_drive_on = not @is_showing_who_waits or @has_shown_who_waits
 
 pub fn start_trip() {
   claim @trip is some(now)
@@ -89,16 +92,16 @@ pub fn return_to_change() {
 
 pub fn tell_driver(total: Amount?) {
   if edit @trip is some(trip) and trip.stop.tell_driver(total) is some(marking) {
-    @has_shown_who_waits = false
+    @has_held_review = false
     @progress_before = saved.progress
     saved.record(marking)
   }
 }
 
-// A debt is only carried on once the review has shown it for long enough to read.
+// The taxi stays until the review has been held, so a debt is never carried on unread.
 pub fn drive_on() {
   claim if old @trip is some(was) and was.stop.stage is :marked(_) and not was.is_at_last_stop() {
-    if was.waiting() is none or old @has_shown_who_waits {
+    if old @has_held_review {
       @trip is some(now)
         and now.stop.script.is_dealt_for(was.levels_to_deal(old saved.progress), was.fare)
         and now.stop.script.old_debt == was.waiting()
@@ -107,7 +110,7 @@ pub fn drive_on() {
     }
   }
 
-  if not @can_drive_on { return }
+  if not @has_held_review { return }
   progress = saved.progress
   if edit @trip is some(trip) {
     @has_arrived = trip.is_at_last_stop() and trip.stop.stage is :marked(_)
@@ -141,12 +144,13 @@ task time_reading {
   @has_had_reading_time = true
 }
 
-// If a hidden tab cuts this short, it starts afresh.
-task time_who_waits {
-  run while @is_showing_who_waits and @is_tab_visible
+// A review that names a waiting row is held for long enough to read, and if a hidden tab cuts that
+// short, it starts afresh. Any other review is held for just a moment, whether or not it's seen.
+task hold_review {
+  run while @is_reviewing and (@is_tab_visible or not @is_showing_who_waits)
 
-  await sleep(reading_time)
-  @has_shown_who_waits = true
+  await sleep(if @is_showing_who_waits { reading_time } else { shortest_review })
+  @has_held_review = true
 }
 
 task watch_tab {
@@ -165,8 +169,7 @@ task say_shout {
 
 // A call that plays in a hidden tab hasn't been shown to anyone.
 task pause_when_hidden {
-  run while @is_moving
+  run while @is_moving and not @is_tab_visible
 
-  while Window.is_visible() { await Window.wait_for(["visibilitychange"]) }
   @is_paused = true
 }

@@ -76,20 +76,11 @@ pub fn tone_of(mistake: Mistake?, is_right: Bool) -> Literal {
   }
 }
 
-// This sleeps for a moment, so that a second press of Enter doesn't skip the review.
 pub view DriveOn(trip: Trip) {
-  var is_awake = false
-  live is_ready = @is_awake and game.can_drive_on
-
-  task wake {
-    await sleep(600ms)
-    @is_awake = true
-  }
-
   <button
     class="primary large drive-on"
-    disabled={not @is_ready}
-    autofocus={@is_ready}
+    disabled={not game.has_held_review}
+    autofocus={game.has_held_review}
     on.click={game.drive_on()}
   >
     if trip.is_at_last_stop() { "Cash up" } else { "Next stop" }

@@ -3,7 +3,8 @@ import ./game
 import ./rules/call { Row }
 import ./rules/money { Amount, parse_amount }
 
-const longest_draft = 7
+// That fits the largest amount, 9999.99.
+pub const longest_draft = 7
 
 pub var row: Row? = none
 pub var draft = ""
@@ -44,7 +45,16 @@ fn read_draft() -> Amount? {
   amount
 }
 
-pub fn send_change() {
+// Gives the amount that's been typed as the answer to whichever question is being asked.
+pub fn submit() {
+  match game.trip?.stop.stage {
+    some(:giving_change) => send_change()
+    some(:paying_driver) => tell_driver()
+    else => {}
+  }
+}
+
+fn send_change() {
   receiver = @row else {
     @hint = "Pick the row that this goes to."
     return
@@ -70,7 +80,7 @@ pub fn return_to_change() {
   clear()
 }
 
-pub fn tell_driver() {
+fn tell_driver() {
   game.tell_driver(read_draft() else return)
   clear()
 }

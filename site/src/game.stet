@@ -32,6 +32,7 @@ pub var has_held_review = false
 var is_tab_visible = true
 
 pub live is_listening = @trip?.stop.stage == :listening
+pub live is_asking = @trip?.stop.stage is some(:giving_change | :paying_driver)
 live is_reviewing = @trip?.stop.stage is some(:marked(_))
 pub live is_moving = @is_listening and not @is_paused
 

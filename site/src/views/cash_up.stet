@@ -8,6 +8,7 @@ import ../rules/trip { Trip }
 import ../rules/wording { bag_count }
 import ../saved
 import ./books { BooksBar }
+import ./clicks { is_first_click }
 import ./meters { Meters }
 import ./tally { Tally }
 
@@ -45,10 +46,10 @@ pub view CashUp(trip: Trip) {
       <p class="advice">{advice_for(commonest(cash_up.mistakes_of(trip)))}</p>
     </section>
     <footer>
-      <button class="primary large" on.click={if event.click_count < 2 { game.start_trip() }}>
+      <button class="primary large" on.click={if is_first_click(event) { game.start_trip() }}>
         "Next trip: {route_at(saved.progress.sums_level()).destination()}"
       </button>
-      <button class="large" on.click={if event.click_count < 2 { game.leave_trip() }}>
+      <button class="large" on.click={if is_first_click(event) { game.leave_trip() }}>
         "Back to the rank"
       </button>
     </footer>

@@ -2,11 +2,15 @@
 // works too, and it asks phones not to cover the taxi with a keyboard of their own.
 import icons { Icon }
 import ../answer
+import ../game
 
-pub fn focus_amount() { Window.focus("amount") }
+// The press that led here may have brought on a latecomer or the review, which have no such field.
+pub fn focus_amount() {
+  if game.is_asking { Window.focus("amount") }
+}
 
-pub view Keypad(label: Str, verb: Str, on.enter) {
-  <form on.submit={on.enter()}>
+pub view Keypad(label: Str, verb: Str) {
+  <form on.submit={answer.submit()}>
     <div class="display">
       <span aria-hidden="true">"R"</span>
       <input
@@ -15,7 +19,7 @@ pub view Keypad(label: Str, verb: Str, on.enter) {
         aria-describedby="hint"
         inputmode="none"
         autocomplete="off"
-        maxlength="7"
+        maxlength={answer.longest_draft}
         autofocus
         value={answer.draft}
         on.input={answer.set_draft(value)}

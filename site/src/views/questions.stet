@@ -1,6 +1,7 @@
 // The two questions at a stop. Neither gives away who has paid, or how many debts are left.
 import ../answer
 import ../game
+import ./clicks { is_first_click }
 import ./keypad { Keypad, focus_amount }
 
 pub view ChangeQuestion() {
@@ -9,7 +10,7 @@ pub view ChangeQuestion() {
       if answer.row is some(row) { "Change for the {row.label}" } else { "Who gets what?" }
     </h2>
     <Hint>"Pick a row and send its change. If you’ve forgotten one, leave it out."</Hint>
-    <Keypad label="Change" verb="Send" on.enter={answer.send_change()}/>
+    <Keypad label="Change" verb="Send"/>
     <footer>
       <button class="ghost" on.click={game.repeat_calls()}>"Say again?"</button>
       <button class="onward" on.click={answer.finish_change()}>"That’s everyone"</button>
@@ -33,11 +34,10 @@ pub view DriverQuestion() {
         "Count only this stop’s money, after all the change has gone back."
       }
     </Hint>
-    <Keypad label="The driver’s total" verb="Tell him" on.enter={answer.tell_driver()}/>
+    <Keypad label="The driver’s total" verb="Tell him"/>
     <footer>
       <button class="ghost" on.click={answer.lose_count()}>"I’ve lost count"</button>
-      // The second half of a double click on "That's everyone" lands here, and is ignored.
-      <button class="ghost" on.click={if event.click_count < 2 { answer.return_to_change() }}>
+      <button class="ghost" on.click={if is_first_click(event) { answer.return_to_change() }}>
         "Back to the change"
       </button>
     </footer>
@@ -52,26 +52,41 @@ view Hint(children: view()) {
 
 // The whole page hears these keys, so that they still work after a click on the road.
 pub fn press_key(event: KeyEvent) {
-  stage = game.trip?.stop.stage else return
-  if event.ctrl or event.meta or event.alt or stage is :listening | :marked(_) { return }
-  match event.key {
-    "ArrowUp" if stage is :giving_change => answer.move_row(-1)
-    "ArrowDown" if stage is :giving_change => answer.move_row(1)
-    "d" | "D" if stage is :giving_change => answer.finish_change()
-    // The field and the buttons each have an Enter of their own, which doesn't repeat either.
-    "Enter" if event.target_is_self and not event.repeat => if stage is :giving_change {
-      answer.send_change()
-    } else {
-      answer.tell_driver()
-    }
-    _ if event.in_text_field => return
-    "Backspace" => answer.erase_last()
-    key if key is "." | "," or key.parse_digits(10) is not none => answer.add_to_draft(key)
-    else => return
+  if event.ctrl or event.meta or event.alt { return }
+  is_handled = match game.trip?.stop.stage {
+    some(:giving_change) => handle_row_key(event) or handle_amount_key(event)
+    some(:paying_driver) => handle_amount_key(event)
+    else => false
   }
 
+  if not is_handled { return }
   event.prevent_default()
+  focus_amount()
+}
 
-  // Enter may have brought on a latecomer or the review.
-  if game.trip?.stop.stage is some(:giving_change | :paying_driver) { focus_amount() }
+// Returns whether the key is one that picks a row, or finishes with the rows.
+fn handle_row_key(event: KeyEvent) -> Bool {
+  match event.key {
+    "ArrowUp" => answer.move_row(-1)
+    "ArrowDown" => answer.move_row(1)
+    "d" | "D" => answer.finish_change()
+    else => return false
+  }
+
+  true
+}
+
+// Does what the amount's field would with a key that missed it, and returns whether there was
+// anything to do.
+fn handle_amount_key(event: KeyEvent) -> Bool {
+  match event.key {
+    // The field and the buttons each have an Enter of their own, which doesn't repeat either.
+    "Enter" if event.target_is_self and not event.repeat => answer.submit()
+    _ if event.in_text_field => return false
+    "Backspace" => answer.erase_last()
+    key if key is "." | "," or key.parse_digits(10) is not none => answer.add_to_draft(key)
+    else => return false
+  }
+
+  true
 }

@@ -91,7 +91,7 @@ view RowPicker(row: Row, sent: Amount?) {
       title="Take it back"
       on.click={
         game.take_back(row)
-        if not game.is_listening { focus_amount() }
+        focus_amount()
       }
     >
       {rands(amount)}

@@ -1,5 +1,5 @@
 import test_tabs { css, wait }
-import ./player { call_on_screen, cents_in, listen, open_with, start }
+import ./player { call_on_screen, cents_in, listen, open, start }
 
 with test_tabs
 
@@ -54,7 +54,7 @@ test "a trip that's ended in the middle of a call leaves nothing behind for the 
 }
 
 test "the collector on the first screen calls the route that the trip then takes" {
-  tab = open_with(10, 2)
+  tab = open(steps: (10, 2))
   expect tab.is_visible("Mitchells Plain!")
   tab.click("Start a trip")
   expect tab.is_visible("Town to Mitchells Plain")

@@ -1,6 +1,6 @@
 // The first click of a double click can bring on a new screen, with a button under the pointer.
 import test_tabs { BrowserTab, css, wait }
-import ./player { listen, play_stop, rightly, start, start_with }
+import ./player { listen, play_stop, rightly, start }
 
 with test_tabs
 
@@ -25,11 +25,10 @@ test "a second click that lands on “Back to the change” leaves the driver's 
 test "a second click that lands on “Next trip” or “Back to the rank” leaves the cash-up" {
   set_time_limit(3m)
   (next, x) = each(("Next trip: Wynberg", 240.0), ("Back to the rank", 440.0))
-  tab = start_with(0, 0)
-  tab.set_frame_rate(4)
 
   // In this window, the top of "Cash up" is where both of those buttons will be.
-  tab.resize(700, 700)
+  tab = start(steps: (0, 0), window: (700, 700))
+  tab.set_frame_rate(4)
   for _ in 0..3 {
     _ = play_stop(tab, rightly)
     tab.click("Next stop")

@@ -1,6 +1,6 @@
 // What Enter does at the two questions, wherever the focus is.
 import test_tabs { BrowserTab, css, wait }
-import ./player { fares_in, listen, send, start_with, text_of, typed, written }
+import ./player { fares_in, listen, send, start, text_of, typed, written }
 
 with test_tabs
 
@@ -18,7 +18,7 @@ fn click_the_road(tab: BrowserTab) {
 }
 
 test "after a click on the road, Enter sends the change and tells the driver" {
-  tab = start_with(4, 2)
+  tab = start(steps: (4, 2))
   [first, second] = listen(tab) else panic("not two calls")
   for _ in 0..=player.index_of(first.row) { tab.press("down") }
   type_cents(tab, first.change())
@@ -36,7 +36,7 @@ test "after a click on the road, Enter sends the change and tells the driver" {
 }
 
 test "after a click on the road Enter gives the hint, and on a button it presses just that" {
-  tab = start_with(4, 2)
+  tab = start(steps: (4, 2))
   calls = listen(tab)
   tab.press("2")
   click_the_road(tab)
@@ -52,7 +52,7 @@ type Answer = no_row | no_change | change | no_total | total
 
 // Gets as far as the Enter that would give this answer. With five debts there's no latecomer.
 fn about_to_give(answer: Answer) -> BrowserTab {
-  tab = start_with(4, 8)
+  tab = start(steps: (4, 8))
   wait(30s)
   press(tab, match answer {
     :no_row => ["2"]
@@ -130,7 +130,7 @@ test "Enter sends after a click on a panel that's short enough to scroll" {
 }
 
 test "an Enter from the road that brings on a latecomer or the review presses nothing there" {
-  tab = start_with(0, 2)
+  tab = start(steps: (0, 2))
   _ = listen(tab)
   press(tab, ["down", "2"])
   click_the_road(tab)

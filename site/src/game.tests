@@ -1,6 +1,6 @@
 // No claim says what a view draws, so these check that what's asked about was really on the screen.
 import test_tabs { BrowserTab, css, wait }
-import ./player { Heard, call_on_screen, fares_in, start_with, written }
+import ./player { Heard, call_on_screen, fares_in, start, written }
 
 with test_tabs
 
@@ -54,7 +54,7 @@ fn Witness.take_step(edit self, tab: BrowserTab, step: Step) {
 }
 
 fn expect_review_of_what_was_seen(steps: [Step]) {
-  tab = start_with(10, 2)
+  tab = start(steps: (10, 2))
   var witness = Witness {}
   for step in steps { witness.take_step(tab, step) }
   while tab.is_visible(css(".listening")) { witness.watch(tab, 1) }

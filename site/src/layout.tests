@@ -1,6 +1,6 @@
 // These need a real browser's layout, so they run in Chromium.
-import test_tabs { BrowserTab, becomes_true, css, open_tab, wait }
-import ./player { listen, open_with, play_stop, rightly, send }
+import test_tabs { BrowserTab, becomes_true, css, wait }
+import ./player { listen, open, play_stop, rightly, run_short, send, start }
 import ./running_short { give_up }
 
 with test_tabs
@@ -16,10 +16,8 @@ fn is_in_window(tab: BrowserTab, target: Str, width: Int, height: Int) -> Bool {
 test "on a phone, either way up, every call is inside the window, and so are the keys" {
   set_time_limit(2m)
   (width, height) = each((360, 640), (667, 375))
-  tab = open_with(15, 9)
-  tab.resize(width, height)
+  tab = open(steps: (15, 9), settings: ["Wait for me"], window: (width, height))
   expect not tab.overflows_horizontally(css("html"))
-  tab.click("Wait for me")
   tab.click("Start a trip")
   for _ in 0..5 {
     wait(2s)
@@ -34,9 +32,7 @@ test "on a phone, either way up, every call is inside the window, and so are the
 
 test "the next stop's calls are in sight after scrolling down a long review" {
   set_time_limit(2m)
-  tab = open_with(15, 9)
-  tab.resize(320, 480)
-  tab.click("Start a trip")
+  tab = start(steps: (15, 9), window: (320, 480))
   _ = play_stop(tab, rightly)
   tab.scroll_by(css(".books"), 0.0, 2000.0)
   tab.click("Next stop")
@@ -45,9 +41,7 @@ test "the next stop's calls are in sight after scrolling down a long review" {
 
 test "on a short phone, the calls are still in sight after a pause" {
   set_time_limit(2m)
-  tab = open_with(15, 9)
-  tab.resize(320, 480)
-  tab.click("Start a trip")
+  tab = start(steps: (15, 9), window: (320, 480))
   tab.click("Pause")
   tab.click("Carry on")
   wait(2s)
@@ -71,9 +65,7 @@ fn is_call_readable(tab: BrowserTab, width: Int, height: Int) -> Bool {
 
 test "a call can be read on half of a phone's screen" {
   set_time_limit(2m)
-  tab = open_with(15, 9)
-  tab.resize(412, 400)
-  tab.click("Start a trip")
+  tab = start(steps: (15, 9), window: (412, 400))
   wait(2s)
   expect is_call_readable(tab, 412, 400)
 }
@@ -81,10 +73,8 @@ test "a call can be read on half of a phone's screen" {
 test "every row's call can be read, in a window of any shape" {
   set_time_limit(4m)
   (width, height) = (each(320, 480, 568, 640, 720), each(260, 400, 560))
-  tab = open_with(15, 9)
+  tab = start(steps: (15, 9), window: (width, height))
   tab.set_frame_rate(4)
-  tab.resize(width, height)
-  tab.click("Start a trip")
   for _ in 0..5 {
     // By now, any heckle has begun.
     wait(4s)
@@ -96,10 +86,8 @@ test "every row's call can be read, in a window of any shape" {
 test "on a phone, nothing that the front seat shouts covers the fare" {
   set_time_limit(3m)
   (width, height) = each((360, 640), (360, 800), (320, 480), (412, 700), (667, 375))
-  tab = open_with(each(0, 15), 9)
+  tab = start(steps: (each(0, 15), 9), window: (width, height))
   tab.set_frame_rate(4)
-  tab.resize(width, height)
-  tab.click("Start a trip")
   for _ in 0..5 {
     wait(4s)
     for shout in [css(".call"), css(".heckle")].filter(it => tab.is_visible(it)) {
@@ -114,10 +102,8 @@ test "on a phone, nothing that the front seat shouts covers the fare" {
 test "who must wait is in sight and uncovered for its whole second, in a window of any shape" {
   set_time_limit(3m)
   (width, height) = each((360, 640), (320, 480), (320, 260), (667, 375), (568, 260))
-  tab = open_with(15, 9)
+  tab = start(steps: (15, 9), settings: [run_short], window: (width, height))
   tab.set_frame_rate(4)
-  tab.resize(width, height)
-  for control in ["Run short of change", "Start a trip"] { tab.click(control) }
   give_up(tab)
   for _ in 0..3 {
     expect is_in_window(tab, css("#must-wait"), width, height)
@@ -131,10 +117,8 @@ test "who must wait is in sight and uncovered for its whole second, in a window 
 
 test "under the longest headline, the notice leaves every row in sight on a short phone" {
   set_time_limit(2m)
-  tab = open_with(15, 9)
+  tab = start(steps: (15, 9), settings: [run_short], window: (320, 480))
   tab.set_frame_rate(4)
-  tab.resize(320, 480)
-  for control in ["Run short of change", "Start a trip"] { tab.click(control) }
   _ = play_stop(tab, call => (call.row, 999_900))
   expect tab.is_visible("You remembered, but a sum slipped")
   for target in ["#must-wait", ".lane:first-child .bubble", ".lane:last-child .bubble"] {
@@ -144,10 +128,8 @@ test "under the longest headline, the notice leaves every row in sight on a shor
 
 test "on a phone, the largest count of the bag is whole, and just under what came forward" {
   set_time_limit(3m)
-  tab = open_with(15, 0)
+  tab = start(steps: (15, 0), window: (360, 640))
   tab.set_frame_rate(4)
-  tab.resize(360, 640)
-  tab.click("Start a trip")
   for _ in 0..4 {
     for row in player.rows {
       _ = listen(tab)
@@ -171,10 +153,8 @@ type Interruption = scroll | hide | pause | got_it
 test "each call comes on in sight, whatever moved the page before it" {
   set_time_limit(3m)
   interruption = each(Interruption.all)
-  tab = open_with(15, 9)
-  tab.resize(320, 440)
-  if interruption == :got_it { tab.click("Wait for me") }
-  tab.click("Start a trip")
+  settings: List<Str> = if interruption == :got_it { ["Wait for me"] } else { [] }
+  tab = start(steps: (15, 9), settings: settings, window: (320, 440))
   for _ in 0..5 {
     match interruption {
       :scroll | :got_it => tab.scroll_by(css(".scene"), 0.0, 2000.0)
@@ -199,9 +179,7 @@ test "each call comes on in sight, whatever moved the page before it" {
 
 test "clicking and typing at random, with the real voice on, never breaks the page" {
   set_time_limit(2m)
-  tab = open_tab("/")
-  tab.click("Say the calls aloud")
-  tab.click("Start a trip")
+  tab = start(settings: ["Say the calls aloud"])
   _ = listen(tab)
   tab.run_random_steps(80)
 }

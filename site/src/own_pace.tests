@@ -1,19 +1,14 @@
 // At "Wait for me" the player dismisses each call, so a press that comes too soon mustn't count.
 import test_tabs { BrowserTab, wait }
-import ./player { Heard, call_on_screen, fares_in, next_call, open_with, send, tell_driver }
+import ./player { Heard, call_on_screen, fares_in, next_call, send, start, tell_driver }
 
 with test_tabs
 
-// The stop has two open debts, and then a latecomer.
-fn start_at_own_pace() -> BrowserTab {
-  tab = open_with(0, 2)
-  tab.click("Wait for me")
-  tab.click("Start a trip")
-  tab
-}
+// A newcomer's first stop has two open debts, and then a latecomer.
+const own_pace: List<Str> = ["Wait for me"]
 
 test "a second press just after the next call comes on doesn't dismiss it unread" {
-  tab = start_at_own_pace()
+  tab = start(settings: own_pace)
   first = next_call(tab)
   wait(2s)
   tab.press("enter")
@@ -50,7 +45,7 @@ fn read_call(tab: BrowserTab) -> Heard {
 }
 
 test "early presses aren't saved up, don't start the second again, and cost nothing" {
-  tab = start_at_own_pace()
+  tab = start(settings: own_pace)
   first = next_call(tab)
   press_too_soon(tab, [300ms, 300ms, 300ms])
   dismiss_after(tab, 200ms)
@@ -66,7 +61,7 @@ test "early presses aren't saved up, don't start the second again, and cost noth
 }
 
 test "the button is unavailable before each call, and for just the call's first second" {
-  tab = start_at_own_pace()
+  tab = start(settings: own_pace)
   for _ in 0..2 {
     expect tab.is_disabled("Got it")
     _ = next_call(tab)
@@ -76,7 +71,7 @@ test "the button is unavailable before each call, and for just the call's first 
 }
 
 test "a latecomer's call is held too, and so is each one that's said again" {
-  tab = start_at_own_pace()
+  tab = start(settings: own_pace)
   (first, second) = (read_call(tab), read_call(tab))
   send(tab, first.row, first.change())
   late = next_call(tab)
@@ -91,7 +86,7 @@ test "a latecomer's call is held too, and so is each one that's said again" {
 }
 
 test "a call that's cut short by a hidden tab gets a fresh second, even if it had one" {
-  tab = start_at_own_pace()
+  tab = start(settings: own_pace)
   call = next_call(tab)
   wait(each(700ms, 3s))
   tab.hide()
@@ -104,7 +99,7 @@ test "a call that's cut short by a hidden tab gets a fresh second, even if it ha
 }
 
 test "an early click does nothing, and leaves the focus on the button" {
-  tab = start_at_own_pace()
+  tab = start(settings: own_pace)
   call = next_call(tab)
   tab.click("Got it")
   wait(1m)

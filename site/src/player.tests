@@ -1,5 +1,5 @@
 // Plays the page as a person would. It knows only what the screen has shown, and does its own sums.
-import test_tabs { BrowserTab, css, open_blank_tab, open_tab, wait }
+import test_tabs { BrowserTab, css, open_blank_tab, wait }
 
 pub data Heard { row: Text, words: Text, people: Int, handed: Int, fare: Int }
 
@@ -30,22 +30,33 @@ pub fn cents_in(text: Str) -> Int {
 
 pub fn text_of(tab: BrowserTab, selector: Str) -> Text { tab.texts(css(selector)).join(" | ") }
 
-pub fn start() -> BrowserTab {
-  tab = open_tab("/")
-  tab.click("Start a trip")
-  tab
-}
+pub const run_short = "Run short of change"
 
-// Opens the page for someone who has played before. The levels are given in steps.
-pub fn open_with(sums: Int, memory: Int) -> BrowserTab {
+// Opens the first screen, and clicks each of the settings. `steps` are the saved sums and memory of
+// someone who has played before. A window of a given size moves the test to Chromium.
+pub fn open(
+  steps: (Int, Int)? = none,
+  settings: [Str] = [],
+  window: (Int, Int)? = none,
+) -> BrowserTab {
   tab = open_blank_tab()
-  tab.store(:local, "back-row.logbook", "\{\"progress\":\{\"sums\":{sums},\"memory\":{memory}}}")
+  if steps is some((sums, memory)) {
+    tab.store(:local, "back-row.logbook", "\{\"progress\":\{\"sums\":{sums},\"memory\":{memory}}}")
+  }
+
   tab.visit("/")
+  if window is some((width, height)) { tab.resize(width, height) }
+  for setting in settings { tab.click(setting) }
   tab
 }
 
-pub fn start_with(sums: Int, memory: Int) -> BrowserTab {
-  tab = open_with(sums, memory)
+// Opens the page in the same way, and starts a trip.
+pub fn start(
+  steps: (Int, Int)? = none,
+  settings: [Str] = [],
+  window: (Int, Int)? = none,
+) -> BrowserTab {
+  tab = open(steps: steps, settings: settings, window: window)
   tab.click("Start a trip")
   tab
 }

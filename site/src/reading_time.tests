@@ -1,6 +1,6 @@
 // A player who presses things at any moment, while a witness times each call on the screen.
 import test_tabs { BrowserTab, css, wait }
-import ./player { Heard, call_on_screen, open_with }
+import ./player { Heard, call_on_screen, start }
 import ./rules/pace { Pace }
 
 with test_tabs
@@ -74,9 +74,7 @@ fn Witness.hurry(edit self, tab: BrowserTab) {
 }
 
 fn expect_review_of_what_was_read(pace: Pace, steps: [(Ticks, Move)]) {
-  tab = open_with(0, 2)
-  tab.click(pace.label)
-  tab.click("Start a trip")
+  tab = start(settings: [pace.label])
   var witness = Witness {}
 
   // The steps are taken during the first calls, and again once those are over.

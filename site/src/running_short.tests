@@ -1,21 +1,14 @@
 // Trips with "Run short of change" on. The player works out who must wait from the calls they saw.
 import test_tabs { BrowserTab, css, open_tab, wait }
 import ./player {
-  Heard, call_on_screen, fares_in, give_change, lane_of, listen, open_with, rightly, send,
+  Heard, call_on_screen, fares_in, give_change, lane_of, listen, rightly, run_short, send, start,
   tell_driver, text_of, written,
 }
 
 with test_tabs
 
-const switch = "Run short of change"
-
-// By default three rows call, at a level with large notes.
-fn start_short(sums: Int = 6, memory: Int = 4) -> BrowserTab {
-  tab = open_with(sums, memory)
-  tab.click(switch)
-  tab.click("Start a trip")
-  tab
-}
+// Three rows call, at a level with large notes.
+const big_debts = (6, 4)
 
 fn who_waits(calls: [Heard]) -> Heard? {
   if calls.size < 2 { return none }
@@ -62,19 +55,19 @@ fn result_for(tab: BrowserTab, row: Str) -> Text {
 
 test "the switch starts off, even with old preferences, and is remembered beside them" {
   tab = open_tab("/")
-  expect not tab.is_checked(switch)
+  expect not tab.is_checked(run_short)
   tab.store(:local, "back-row.preferences", `{"pace":"rush","is_spoken":false}`)
   tab.reload()
-  expect not tab.is_checked(switch)
-  tab.click(switch)
+  expect not tab.is_checked(run_short)
+  tab.click(run_short)
   tab.reload()
-  expect tab.is_checked(switch) and tab.is_visible("2 seconds a call")
+  expect tab.is_checked(run_short) and tab.is_visible("2 seconds a call")
 }
 
 test "a trip keeps the setting that it began with" {
   is_on = each(false, true)
-  tab = if is_on { start_short() } else { player.start_with(6, 4) }
-  open_tab("/").click(switch)
+  tab = start(steps: big_debts, settings: if is_on { [run_short] } else { [] })
+  open_tab("/").click(run_short)
   expect answer(tab, none).1 is not none
   expect tab.is_visible(css("#must-wait")) == is_on and tab.is_visible(css(".demand")) == is_on
   tab.click("Next stop")
@@ -82,8 +75,7 @@ test "a trip keeps the setting that it began with" {
 }
 
 test "each review says who must wait, and the cash-up counts every call once" {
-  (sums, memory) = each((6, 4), (15, 9))
-  tab = start_short(sums: sums, memory: memory)
+  tab = start(steps: each(big_debts, (15, 9)), settings: [run_short])
   stops = tab.texts(css("header li"))
   var all = List<Heard>(), owed: Heard? = none, waits = 0
   for at, button in ["Next stop", "Next stop", "Next stop", "Cash up"] {
@@ -117,7 +109,7 @@ fn books_of(calls: [Heard]) -> List<Text> {
 }
 
 test "a row waits for its right change, whatever it was sent" {
-  tab = start_short()
+  tab = start(steps: big_debts, settings: [run_short])
   owed = who_waits(listen(tab)) else panic("nobody waits")
   send(tab, owed.row, owed.change() - 1000)
   give_up(tab)
@@ -126,7 +118,7 @@ test "a row waits for its right change, whatever it was sent" {
 }
 
 test "the review says that too much change for a waiting row stays in the bag" {
-  tab = start_short()
+  tab = start(steps: big_debts, settings: [run_short])
   owed = who_waits(listen(tab)) else panic("nobody waits")
   send(tab, owed.row, 999_900)
   give_up(tab)
@@ -135,7 +127,7 @@ test "the review says that too much change for a waiting row stays in the bag" {
 }
 
 test "whatever a waiting row was sent, the review says that it stays in the bag, and it does" {
-  tab = start_short()
+  tab = start(steps: big_debts, settings: [run_short])
   calls = listen(tab)
   first = who_waits(calls) else panic("nobody waits")
   var late = List<Heard>()
@@ -179,7 +171,7 @@ fn expect_held_for_a_second(tab: BrowserTab) {
 }
 
 test "each review that names a waiting row stays for a second" {
-  tab = start_short()
+  tab = start(steps: big_debts, settings: [run_short])
   give_up(tab)
   open_tab("/").click("Harder memory")
   expect_held_for_a_second(tab)
@@ -188,7 +180,7 @@ test "each review that names a waiting row stays for a second" {
 }
 
 test "time in a hidden tab doesn't count toward that second" {
-  tab = start_short()
+  tab = start(steps: big_debts, settings: [run_short])
   give_up(tab)
   wait(700ms)
   tab.hide()
@@ -198,14 +190,14 @@ test "time in a hidden tab doesn't count toward that second" {
 }
 
 test "a review where nobody waits isn't held for that long" {
-  tab = player.start_with(6, 4)
+  tab = start(steps: big_debts)
   give_up(tab)
   wait(610ms)
   expect tab.is_enabled("Next stop")
 }
 
 test "nothing shows the old debt until the review, which lists it in its row's place" {
-  tab = start_short()
+  tab = start(steps: big_debts, settings: [run_short])
   owed = leave_a_debt(tab)
   var calls = List<Heard>()
   always(
@@ -223,7 +215,7 @@ test "nothing shows the old debt until the review, which lists it in its row's p
 }
 
 test "a misremembered debt costs memory, and is in the cash-up and the history" {
-  tab = start_short()
+  tab = start(steps: big_debts, settings: [run_short])
   first = leave_a_debt(tab)
   var owed = answer(tab, (first.row, first.change() - 1000)).1
   expect result_for(tab, first.row).contains("Misremembered")
@@ -243,12 +235,12 @@ test "a misremembered debt costs memory, and is in the cash-up and the history" 
   expect text_of(tab, ".bag").ends_with("so the bag is R10 over.")
   expect text_of(tab, ".advice").starts_with("When a row has to wait")
   expect tab.texts(css(".tally > div")).last() == "Misremembered 1"
-  for control in ["Back to the rank", switch] { tab.click(control) }
+  for control in ["Back to the rank", run_short] { tab.click(control) }
   expect tab.texts(css(".tally > div")).last() == "Misremembered 1"
 }
 
 test "an old debt by itself holds the sums, wherever it goes, and the page says why" {
-  tab = start_short()
+  tab = start(steps: big_debts, settings: [run_short])
   owed = leave_a_debt(tab)
   calls = listen(tab)
   send(tab, if each(false, true) { owed.row } else { calls[0].row }, owed.change())
@@ -257,7 +249,7 @@ test "an old debt by itself holds the sums, wherever it goes, and the page says 
 }
 
 test "ending a trip drops a waiting debt at no cost" {
-  tab = start_short()
+  tab = start(steps: big_debts, settings: [run_short])
   expect answer(tab, none).1 is not none
   logbook = tab.stored(:local, "back-row.logbook")
   if each(false, true) { tab.click("Next stop") }
@@ -268,7 +260,7 @@ test "ending a trip drops a waiting debt at no cost" {
 }
 
 test "asking again begins with the old debt, for a call's full time, and holds the memory" {
-  tab = start_short()
+  tab = start(steps: big_debts, settings: [run_short])
   owed = leave_a_debt(tab)
   calls = listen(tab)
   tab.click("Say again?")
@@ -292,7 +284,7 @@ const words_for_a_debt = "Someone’s still waiting | Remember the row, and how 
 fn panel(tab: BrowserTab) -> Text { text_of(tab, ".listening h2, .listening p") }
 
 test "while the old debt is shouted, the panel says that someone's still waiting" {
-  tab = start_short()
+  tab = start(steps: big_debts, settings: [run_short])
   owed = leave_a_debt(tab)
   _ = listen(tab)
   tab.click("Say again?")
@@ -320,7 +312,7 @@ fn watch_panel(tab: BrowserTab) -> List<Text> {
 }
 
 test "the panel fits each shout, and gives nothing away until the player asks again" {
-  tab = start_short()
+  tab = start(steps: big_debts, settings: [run_short])
   _ = leave_a_debt(tab)
   expect watch_panel(tab) == [words_for_a_call]
   for is_paused in [false, true] {
@@ -334,7 +326,7 @@ test "the panel fits each shout, and gives nothing away until the player asks ag
 }
 
 test "at the player's own pace, the reminder is held for its second" {
-  tab = start_short()
+  tab = start(steps: big_debts, settings: [run_short])
   _ = leave_a_debt(tab)
   calls = listen(tab)
   open_tab("/").click("Wait for me")

@@ -1,7 +1,5 @@
 import test_tabs { BrowserTab, css, open_tab }
-import ./player {
-  Heard, fares_in, give_change, listen, play_stop, rightly, start, start_with, tell_driver, text_of,
-}
+import ./player { fares_in, give_change, listen, play_stop, rightly, start, tell_driver, text_of }
 
 with test_tabs
 
@@ -24,13 +22,13 @@ test "two clean stops raise both levels, and the next stop has one more debt" {
 }
 
 test "a bad sum lowers the sums while the memory goes on up" {
-  tab = start_with(6, 2)
+  tab = start(steps: (6, 2))
   _ = play_stop(tab, call => (call.row, call.change() + 50))
   expect steps(tab) == (5, 3) and text_of(tab, ".move") == "▼ Down a level | ▲ Up a step"
 }
 
 test "the right change at the wrong row lowers the memory and not the sums" {
-  tab = start_with(6, 8)
+  tab = start(steps: (6, 8))
   calls = listen(tab)
   expect calls.size == 5
   for index, call in calls { player.send(tab, calls[(index + 1) % 5].row, call.change()) }
@@ -41,7 +39,7 @@ test "the right change at the wrong row lowers the memory and not the sums" {
 }
 
 test "after a mix-up the next stop has one debt fewer, and money from the same sums level" {
-  tab = start_with(6, 8)
+  tab = start(steps: (6, 8))
   calls = listen(tab)
   player.send(tab, calls[1].row, calls[0].change())
   tab.click("That’s everyone")
@@ -55,7 +53,7 @@ test "after a mix-up the next stop has one debt fewer, and money from the same s
 }
 
 test "a row that's forgotten in the driver's total too doesn't make the sums easier" {
-  tab = start_with(6, 4)
+  tab = start(steps: (6, 4))
   calls = give_change(tab, (index, call) => if index == 0 { none } else { rightly(call) })
   tell_driver(tab, fares_in(calls[1..]))
   expect tab.texts(css(".verdict")).filter(it => it != "Right") == ["Forgotten", "Follows on"]
@@ -63,7 +61,7 @@ test "a row that's forgotten in the driver's total too doesn't make the sums eas
 }
 
 test "a stop counts once, however the driver is answered" {
-  tab = start_with(6, 4)
+  tab = start(steps: (6, 4))
   _ = give_change(tab, (_, call) => rightly(call))
   tab.click("I’ve lost count")
   for key in ["enter", "d", "1", "enter"] { tab.press(key) }
@@ -72,7 +70,7 @@ test "a stop counts once, however the driver is answered" {
 }
 
 test "a mix-up holds the sums even beside a bad sum, and the page says why" {
-  tab = start_with(6, 8)
+  tab = start(steps: (6, 8))
   calls = listen(tab)
   player.send(tab, calls[1].row, calls[0].change())
   player.send(tab, calls[2].row, calls[2].change() + 50)
@@ -91,7 +89,7 @@ test "asking again holds the memory where it is" {
 }
 
 test "the hardest sums can be answered to the cent" {
-  tab = start_with(15, 9)
+  tab = start(steps: (15, 9))
   _ = play_stop(tab, rightly)
   expect tab.is_visible("Right to the cent") and steps(tab) == (15, 9)
   expect text_of(tab, ".move") == "Already at the top | Already at the top"
@@ -115,14 +113,14 @@ test "stops that are played in two tabs at once both count" {
 }
 
 test "a clean stop isn't blamed for a level that's lowered in another tab" {
-  tab = start_with(6, 4)
+  tab = start(steps: (6, 4))
   _ = play_stop(tab, rightly)
   open_tab("/").click("Easier sums")
   expect text_of(tab, ".move") == "▲ Up a step | ▲ Up a step"
 }
 
 test "whatever another tab does to the levels, a review says what its own stop did" {
-  tab = start_with(6, 4)
+  tab = start(steps: (6, 4))
   _ = if each(false, true) { play_stop(tab, rightly) } else { play_stop(tab, _ => none) }
   moves = text_of(tab, ".move")
   other = open_tab("/")
@@ -133,7 +131,7 @@ test "whatever another tab does to the levels, a review says what its own stop d
 }
 
 test "sums that are lowered in another tab are shown, but the trip deals from two levels down" {
-  tab = start_with(14, 8)
+  tab = start(steps: (14, 8))
   fare = play_stop(tab, rightly)[0].fare
   other = open_tab("/")
   for _ in 0..7 { other.click("Easier sums") }
@@ -150,4 +148,6 @@ test "sums that are lowered in another tab are shown, but the trip deals from tw
   expect text_of(tab, ".fare strong") is "R11" | "R12" | "R15"
 }
 
-test "saved levels that make no sense are set aside" { expect steps(start_with(99, -1)) == (0, 2) }
+test "saved levels that make no sense are set aside" {
+  expect steps(start(steps: (99, -1))) == (0, 2)
+}

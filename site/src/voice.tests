@@ -1,6 +1,8 @@
-import test_tabs { open_tab, wait }
-import ./player { listen, text_of }
+import test_tabs { wait }
+import ./player { listen, run_short, start, text_of }
 import ./running_short { leave_a_debt }
+
+const aloud = "Say the calls aloud"
 
 type SilentVoice {}
 
@@ -10,14 +12,12 @@ SilentVoice is Voice {
 }
 
 test "nothing is said unless the player asks for it" with test_tabs, Voice = SilentVoice {} {
-  _ = listen(player.start())
+  _ = listen(start())
   expect Voice.say.calls.is_empty()
 }
 
 test "each call is said once, and a pause cuts it off" with test_tabs, Voice = SilentVoice {} {
-  tab = open_tab("/")
-  tab.click("Say the calls aloud")
-  tab.click("Start a trip")
+  tab = start(settings: [aloud])
   wait(4s)
   expect Voice.say.calls.map(call => "{call.args.words}!") == [text_of(tab, ".call .words")]
   hushes = Voice.hush.calls.size
@@ -27,11 +27,7 @@ test "each call is said once, and a pause cuts it off" with test_tabs, Voice = S
 
 test "an old debt is said only when asked for, and then first"
     with test_tabs, Voice = SilentVoice {} {
-  tab = player.open_with(6, 4)
-  for control in ["Say the calls aloud", "Run short of change", "Start a trip"] {
-    tab.click(control)
-  }
-
+  tab = start(steps: (6, 4), settings: [aloud, run_short])
   owed = leave_a_debt(tab)
   said_before = Voice.say.calls.size
   calls = listen(tab).map(call => call.words)

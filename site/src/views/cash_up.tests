@@ -1,7 +1,7 @@
 import test_tabs { BrowserTab, css, wait }
 import ../player {
-  Heard, fares_in, give_change, listen, play_stop, rightly, send, start, start_with, tell_driver,
-  text_of, written,
+  Heard, fares_in, give_change, listen, play_stop, rightly, send, start, tell_driver, text_of,
+  written,
 }
 
 with test_tabs
@@ -48,7 +48,7 @@ test "a clean trip earns a longer route and more debts" {
 fn row_behind(row: Str) -> Text { player.rows[(player.index_of(row) + 1) % 5] }
 
 test "money for a row that never paid is a mistake, but not a debt" {
-  tab = start_with(0, 0)
+  tab = start(steps: (0, 0))
   var debts = 0
   for button in ["Next stop", "Next stop", "Next stop", "Cash up"] {
     debts += play_stop(tab, call => (row_behind(call.row), 1)).size
@@ -84,7 +84,7 @@ test "the cash-up says what was sent back, and how that leaves the bag" {
 }
 
 test "the bag counts what each row held in the end, and not what the driver was told" {
-  tab = start_with(0, 0)
+  tab = start(steps: (0, 0))
   var calls = listen(tab)
   send(tab, calls[0].row, 8000)
   calls.extend(listen(tab))
@@ -101,7 +101,7 @@ test "the bag counts what each row held in the end, and not what the driver was 
 }
 
 test "the next trip's bag starts from nothing, and counting it saves nothing" {
-  tab = start_with(0, 0)
+  tab = start(steps: (0, 0))
   _ = play_stop(tab, call => (call.row, call.change() + 1000))
   tab.click("Next stop")
   _ = finish_rightly(tab)
@@ -123,8 +123,7 @@ test "the next trip's bag starts from nothing, and counting it saves nothing" {
 }
 
 test "two clean stops and two with a slip of each kind end where they started" {
-  tab = test_tabs.open_tab("/")
-  for button in ["Harder sums", "Start a trip"] { tab.click(button) }
+  tab = start(settings: ["Harder sums"])
   for short_by in [0, 0, 50, 50] {
     calls = give_change(
       tab,

@@ -37,7 +37,7 @@ test "wrong subtraction is called a bad sum" {
 }
 
 test "R10 too much is called a bad sum, at the first level with five debts" {
-  tab = player.start_with(0, 8)
+  tab = start(steps: (0, 8))
   calls = give_change(tab, (_, call) => (call.row, call.change() + 1000))
   player.tell_driver(tab, fares_in(calls))
   expect faults(tab) == List.filled(5, "Bad sum")
@@ -50,7 +50,7 @@ test "change for the wrong number of people is called a miscount" {
 }
 
 test "a misheard hundred and fifty is called a wrong note, and costs memory and not the sums" {
-  tab = player.start_with(10, 9)
+  tab = start(steps: (10, 9))
   var calls = listen(tab)
 
   // It's the only such money at the stop, so that no other row's can explain the slip.
@@ -96,7 +96,7 @@ test "a second press of Enter doesn't skip the review, but a later one drives on
 }
 
 test "a slip of each kind at the lowest steps leaves both skills at the start" {
-  tab = player.start_with(0, 0)
+  tab = start(steps: (0, 0))
   _ = give_change(tab, (index, call) => (call.row, call.change() - if index == 0 { 50 } else { 0 }))
   tab.click("I’ve lost count")
   expect tab.is_visible("A slip of each kind")

@@ -1,12 +1,10 @@
 import test_tabs { css, wait }
-import ../player {
-  call_on_screen, index_of, lane_of, listen, play_stop, send, start, start_with, text_of,
-}
+import ../player { call_on_screen, index_of, lane_of, listen, play_stop, send, start, text_of }
 
 with test_tabs
 
 test "each call comes from beside its own row, where the hands go up" {
-  tab = start_with(6, 8)
+  tab = start(steps: (6, 8))
   wait(1100ms)
   for _ in 0..5 {
     call = call_on_screen(tab) else panic("no call")
@@ -18,7 +16,7 @@ test "each call comes from beside its own row, where the hands go up" {
 }
 
 test "someone shouts across a call while it's still showing" {
-  tab = start_with(0, 8)
+  tab = start(steps: (0, 8))
   var interruptions = 0
   while tab.is_visible(css(".listening")) {
     if tab.is_visible(css(".heckle")) and call_on_screen(tab) is not none { interruptions += 1 }
@@ -52,7 +50,7 @@ test "taking change back from the latecomer's row lets them call, and the keys w
 }
 
 test "taking change back empties just that row, and nobody calls again" {
-  tab = start_with(2, 4)
+  tab = start(steps: (2, 4))
   calls = player.give_change(tab, (_, call) => player.rightly(call))
   tab.click("Back to the change")
   taken = calls[1]

@@ -1,5 +1,5 @@
 import test_tabs { css, open_tab, wait }
-import ../player { call_on_screen, listen, next_call, text_of }
+import ../player { call_on_screen, listen, next_call, run_short, start, text_of }
 
 with test_tabs
 
@@ -43,9 +43,7 @@ test "the pace's box says how long a call lasts, and on Sunday that's six second
 }
 
 test "with no time limit a call waits, and an early press can't skip the next one unseen" {
-  tab = open_tab("/")
-  tab.click("Wait for me")
-  tab.click("Start a trip")
+  tab = start(settings: ["Wait for me"])
   tab.click("Got it")
   wait(1m)
   first = call_on_screen(tab) else panic("no call")
@@ -56,17 +54,16 @@ test "with no time limit a call waits, and an early press can't skip the next on
   expect tab.is_visible("Who gets what?")
 }
 
-const switch = "Run short of change"
 const explanation = "A big debt waits until the next stop, and you have to remember it."
 
 test "running short is explained apart from the pace, and stays on if it was saved as on" {
   tab = open_tab("/")
   tab.store(:local, "back-row.preferences", `{"pace":"rush","is_spoken":false,"runs_short":true}`)
   tab.reload()
-  expect tab.is_checked(switch)
-  expect tab.texts(css(".settings > *", showing: switch)) == ["{switch} {explanation}"]
-  tab.click(switch)
-  expect not tab.is_checked(switch) and tab.is_visible(explanation)
+  expect tab.is_checked(run_short)
+  expect tab.texts(css(".settings > *", showing: run_short)) == ["{run_short} {explanation}"]
+  tab.click(run_short)
+  expect not tab.is_checked(run_short) and tab.is_visible(explanation)
 }
 
 test "on a desk or a phone, its line is whole, and by the switch outside the pace's box" {
@@ -74,9 +71,9 @@ test "on a desk or a phone, its line is whole, and by the switch outside the pac
   tab = open_tab("/")
   tab.resize(each(1280, 760, 360), 800)
   for _ in 0..2 {
-    tab.click(switch)
-    (control, line) = (tab.bounding_box(switch), tab.bounding_box(css("p", text: explanation)))
-    box = tab.bounding_box(css(".sheet", showing: switch))
+    tab.click(run_short)
+    (control, line) = (tab.bounding_box(run_short), tab.bounding_box(css("p", text: explanation)))
+    box = tab.bounding_box(css(".sheet", showing: run_short))
     expect not box.overlaps(tab.bounding_box(css(".sheet", showing: "Pace")))
     expect 0.0 <= line.y - (control.y + control.height) < 24.0
     expect line.x + line.width <= box.x + box.width and line.y + line.height <= box.y + box.height

@@ -1,6 +1,6 @@
 // What Enter does at the two questions, wherever the focus is.
 import test_tabs { BrowserTab, css, wait }
-import ./player { fares_in, listen, send, start, text_of, typed, written }
+import ./player { fares_in, first_late_row, listen, send, start, text_of, typed, written }
 
 with test_tabs
 
@@ -130,12 +130,15 @@ test "Enter sends after a click on a panel that's short enough to scroll" {
 }
 
 test "an Enter from the road that brings on a latecomer or the review presses nothing there" {
-  tab = start(steps: (0, 2))
+  tab = start()
   _ = listen(tab)
+
+  // A newcomer's first stop has a latecomer, for the reason given at `first_late_row`. They aren't
+  // in the front seat, so change that's sent there brings them on.
   press(tab, ["down", "2"])
   click_the_road(tab)
   tab.press("enter")
-  expect tab.is_focused("Pause") and listen(tab).size == 1
+  expect tab.is_focused("Pause") and listen(tab).map(call => call.row) == [first_late_row]
   press(tab, ["d", "2"])
   click_the_road(tab)
   tab.press("enter")

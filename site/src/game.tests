@@ -1,6 +1,6 @@
 // No claim says what a view draws, so these check that what's asked about was really on the screen.
 import test_tabs { BrowserTab, css, wait }
-import ./player { Heard, call_on_screen, fares_in, start, written }
+import ./player { Heard, books_of, call_on_screen, start }
 
 with test_tabs
 
@@ -62,13 +62,12 @@ fn expect_review_of_what_was_seen(steps: [Step]) {
   tab.click("I’ve lost count")
 
   seen = witness.calls.sorted_by(call => player.index_of(call.row))
-  (handed, fares) = (seen.sum(call => call.handed), fares_in(seen))
   expect seen.size >= 2
   expect tab.texts(css(".result .who")).map(who => who.lower_ascii())
     == seen.map(call => call.row) + ["driver"]
   expect tab.texts(css(".result small")).filter(words => words != "")
     == seen.map(call => call.words)
-  expect tab.texts(css(".books b")) == [handed, fares, handed - fares].map(written)
+  expect tab.texts(css(".books b")) == books_of(seen)
 }
 
 test "however the calls are interrupted, the review has just those that got their full time" (

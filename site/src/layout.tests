@@ -1,7 +1,6 @@
 // These need a real browser's layout, so they run in Chromium.
 import test_tabs { BrowserTab, becomes_true, css, wait }
-import ./player { listen, open, play_stop, rightly, run_short, send, start }
-import ./running_short { give_up }
+import ./player { give_up, listen, open, play_stop, rightly, run_short, send, start }
 
 with test_tabs
 

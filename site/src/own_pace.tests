@@ -4,7 +4,7 @@ import ./player { Heard, call_on_screen, fares_in, next_call, send, start, tell_
 
 with test_tabs
 
-// A newcomer's first stop has two open debts, and then a latecomer.
+// A newcomer's first stop has two open debts, and then a latecomer (see `player.first_late_row`).
 const own_pace: List<Str> = ["Wait for me"]
 
 test "a second press just after the next call comes on doesn't dismiss it unread" {

@@ -1,7 +1,18 @@
 // Plays the page as a person would. It knows only what the screen has shown, and does its own sums.
 import test_tabs { BrowserTab, css, open_blank_tab, wait }
 
-pub data Heard { row: Text, words: Text, people: Int, handed: Int, fare: Int }
+// A call is late if it cut in while `give_change` was sending the change.
+pub data Heard {
+  row: Text,
+  words: Text,
+  people: Int,
+  handed: Int,
+  fare: Int,
+  is_late: Bool = false,
+}
+
+// A row, and the cents that are sent to it.
+pub type Payment = (Text, Int)
 
 pub fn Heard.change(self) -> Int { @handed - @people * @fare }
 
@@ -29,6 +40,11 @@ pub fn cents_in(text: Str) -> Int {
 }
 
 pub fn text_of(tab: BrowserTab, selector: Str) -> Text { tab.texts(css(selector)).join(" | ") }
+
+// Random numbers are the same on every run of a test, so its first trip always has the same seed.
+// At a newcomer's levels, that deals two calls at the first stop, and then a latecomer in this row.
+// A change to the dealer could move them, and scene.tests would then say so.
+pub const first_late_row = "third row"
 
 pub const run_short = "Run short of change"
 
@@ -102,15 +118,21 @@ pub fn listen(tab: BrowserTab) -> List<Heard> {
   calls
 }
 
-// Sends each row whatever `choose` says, if anything, and does the same for a latecomer.
-pub fn give_change(tab: BrowserTab, choose: fn(Int, Heard) -> (Text, Int)?) -> List<Heard> {
+// Listens, and sends whatever `choose` says for each call, if anything, a latecomer's included.
+// It's given the calls so far too. Any old debt is `repaid` last. Returns all the calls.
+pub fn give_change(
+  tab: BrowserTab,
+  choose: fn(Heard, [Heard]) -> Payment?,
+  repaid: Payment? = none,
+) -> List<Heard> {
   var calls = listen(tab), index = 0
   while index < calls.size {
-    if choose(index, calls[index]) is some((row, cents)) { send(tab, row, cents) }
-    calls.extend(listen(tab))
+    if choose(calls[index], calls) is some((row, cents)) { send(tab, row, cents) }
+    calls.extend(listen(tab).map(call => Heard { ..call, is_late: true }))
     index += 1
   }
 
+  if repaid is some((row, cents)) { send(tab, row, cents) }
   tab.click("That’s everyone")
   calls
 }
@@ -123,16 +145,73 @@ pub fn tell_driver(tab: BrowserTab, cents: Int) {
   wait(1s)
 }
 
-// Gets the driver's total right, and every row's change but the first, which `spoil` decides.
-pub fn play_stop(tab: BrowserTab, spoil: fn(Heard) -> (Text, Int)?) -> List<Heard> {
-  calls = give_change(tab, (index, call) => if index == 0 { spoil(call) } else { rightly(call) })
+// Gets every row's change right but the first's, which `spoil` decides.
+pub fn spoil_first_change(
+  tab: BrowserTab,
+  spoil: fn(Heard) -> Payment?,
+  repaid: Payment? = none,
+) -> List<Heard> {
+  give_change(
+    tab,
+    (call, calls) => if call == calls[0] { spoil(call) } else { rightly(call) },
+    repaid: repaid,
+  )
+}
+
+// Gives the change in that way, and tells the driver the right total.
+pub fn play_stop(
+  tab: BrowserTab,
+  spoil: fn(Heard) -> Payment?,
+  repaid: Payment? = none,
+) -> List<Heard> {
+  calls = spoil_first_change(tab, spoil, repaid: repaid)
   tell_driver(tab, fares_in(calls))
   calls
 }
 
-pub fn rightly(call: Heard) -> (Text, Int)? { (call.row, call.change()) }
+pub fn rightly(call: Heard) -> Payment? { (call.row, call.change()) }
+
+// Answers nothing more, and returns at the moment that the review comes on.
+pub fn give_up(tab: BrowserTab) {
+  _ = listen(tab)
+  for button in ["That’s everyone", "I’ve lost count"] { tab.click(button) }
+}
+
+// The call whose change has to wait, if the trip runs short and this isn't its last stop.
+pub fn who_waits(calls: [Heard]) -> Heard? {
+  early = calls.filter(call => not call.is_late)
+  if early.size < 2 { return none }
+  early
+    .filter(call => call.change() >= 5000)
+    .sorted_by(call => (-call.change(), index_of(call.row)))
+    .first()
+}
+
+// Plays the first stop, drives on, and returns the call whose change is still owed.
+pub fn leave_a_debt(tab: BrowserTab) -> Heard {
+  owed = who_waits(play_stop(tab, rightly))
+    else panic("The first stop that this test is dealt leaves a debt.")
+  tab.click("Next stop")
+  owed
+}
 
 pub fn written(cents: Int) -> Text { "R{typed(cents)}".replace(".00", "") }
+
+// The money that came forward, the fares and the change, as the page should write them.
+pub fn books_of(calls: [Heard]) -> List<Text> {
+  [calls.sum(call => call.handed), fares_in(calls), calls.sum(call => call.change())].map(written)
+}
+
+// What the review says of a row, after its name.
+pub fn result_for(tab: BrowserTab, row: Str) -> Text {
+  tab.texts(css(".result"))
+    .filter_map(text => if text.lower_ascii().starts_with(row) {
+      some(Text(text[row.size + 1..]))
+    } else {
+      none
+    })
+    .join("")
+}
 
 pub const rows: List<Text> = ["front seat", "first row", "second row", "third row", "back row"]
 

@@ -1,8 +1,9 @@
 // Trips with "Run short of change" on. The player works out who must wait from the calls they saw.
 import test_tabs { BrowserTab, css, open_tab, wait }
 import ./player {
-  Heard, call_on_screen, fares_in, give_change, lane_of, listen, rightly, run_short, send, start,
-  tell_driver, text_of, written,
+  Heard, Payment, books_of, call_on_screen, fares_in, give_change, give_up, lane_of, leave_a_debt,
+  listen, play_stop, result_for, rightly, run_short, send, start, tell_driver, text_of, who_waits,
+  written,
 }
 
 with test_tabs
@@ -10,47 +11,11 @@ with test_tabs
 // Three rows call, at a level with large notes.
 const big_debts = (6, 4)
 
-fn who_waits(calls: [Heard]) -> Heard? {
-  if calls.size < 2 { return none }
-  calls
-    .filter(call => call.change() >= 5000)
-    .sorted_by(call => (-call.change(), player.index_of(call.row)))
-    .first()
-}
-
-// Answers this stop's calls rightly, and sends `repaid` too. Returns the calls and who must wait.
-fn answer(tab: BrowserTab, repaid: (Text, Int)?) -> (List<Heard>, Heard?) {
-  var calls = listen(tab)
-  waiting = who_waits(calls)
-  send(tab, calls[0].row, calls[0].change())
-  calls.extend(listen(tab))
-  for call in calls[1..] { send(tab, call.row, call.change()) }
-  if repaid is some((row, cents)) { send(tab, row, cents) }
-  tab.click("That’s everyone")
-  tell_driver(tab, fares_in(calls))
-  (calls, waiting)
-}
-
-// Plays the first stop, drives on, and returns the call whose change is still owed.
-pub fn leave_a_debt(tab: BrowserTab) -> Heard {
-  owed = answer(tab, none).1 else panic("The first stop that this test is dealt leaves a debt.")
-  tab.click("Next stop")
-  owed
-}
+fn in_full(owed: Heard?) -> Payment? { rightly(try owed) }
 
 fn notice_for(owed: Heard) -> Text {
   "You’ve run short. The {owed.row} must wait for {written(owed.change())} until the next stop. "
     + "Anything you sent it stays in the bag."
-}
-
-fn result_for(tab: BrowserTab, row: Str) -> Text {
-  tab.texts(css(".result"))
-    .filter_map(text => if text.lower_ascii().starts_with(row) {
-      some(Text(text[row.size + 1..]))
-    } else {
-      none
-    })
-    .join("")
 }
 
 test "the switch starts off, even with old preferences, and is remembered beside them" {
@@ -68,7 +33,7 @@ test "a trip keeps the setting that it began with" {
   is_on = each(false, true)
   tab = start(steps: big_debts, settings: if is_on { [run_short] } else { [] })
   open_tab("/").click(run_short)
-  expect answer(tab, none).1 is not none
+  expect who_waits(play_stop(tab, rightly)) is not none
   expect tab.is_visible(css("#must-wait")) == is_on and tab.is_visible(css(".demand")) == is_on
   tab.click("Next stop")
   expect listen(tab).size == if is_on { 2 } else { 3 }
@@ -79,13 +44,13 @@ test "each review says who must wait, and the cash-up counts every call once" {
   stops = tab.texts(css("header li"))
   var all = List<Heard>(), owed: Heard? = none, waits = 0
   for at, button in ["Next stop", "Next stop", "Next stop", "Cash up"] {
-    (calls, waiting) = answer(tab, if owed is some(call) { rightly(call) } else { none })
+    calls = play_stop(tab, rightly, repaid: in_full(owed))
     if owed is some(call) {
       expect result_for(tab, call.row) == "Owed from {stops[at - 1]} Right {written(call.change())}"
     }
 
     all.extend(calls)
-    owed = if button == "Cash up" { none } else { waiting }
+    owed = if button == "Cash up" { none } else { who_waits(calls) }
     expect tab.is_visible("Right to the cent") and tab.texts(css(".books b")) == books_of(calls)
     if owed is some(call) {
       waits += 1
@@ -102,10 +67,6 @@ test "each review says who must wait, and the cash-up counts every call once" {
   expect tab.texts(css(".figures dd"))[1] == "{all.size} of {all.size}"
   expect not tab.is_visible("Misremembered")
   expect text_of(tab, ".bag") == "You sent back {books_of(all)[2]}, so the bag balances."
-}
-
-fn books_of(calls: [Heard]) -> List<Text> {
-  [calls.sum(call => call.handed), fares_in(calls), calls.sum(call => call.change())].map(written)
 }
 
 test "a row waits for its right change, whatever it was sent" {
@@ -126,36 +87,37 @@ test "the review says that too much change for a waiting row stays in the bag" {
   expect text_of(tab, "#must-wait") == notice_for(owed)
 }
 
+type Sent = nothing | a_cent | its_change | far_too_much
+
+fn payment(sent: Sent, call: Heard) -> Payment? {
+  match sent {
+    :nothing => none
+    :a_cent => (call.row, 1)
+    :its_change => rightly(call)
+    :far_too_much => (call.row, 999_900)
+  }
+}
+
 test "whatever a waiting row was sent, the review says that it stays in the bag, and it does" {
   tab = start(steps: big_debts, settings: [run_short])
-  calls = listen(tab)
-  first = who_waits(calls) else panic("nobody waits")
-  var late = List<Heard>()
-  for call in calls.filter(it => it != first) {
-    send(tab, call.row, call.change())
-    late.extend(listen(tab))
-  }
+  sent = each(Sent.all)
+  calls = give_change(tab, (call, heard) => if call == who_waits(heard) {
+    payment(sent, call)
+  } else {
+    rightly(call)
+  })
 
-  for call in late { send(tab, call.row, call.change()) }
-  sent: Int? = each(none, some(1), some(first.change()), some(999_900))
-  if sent is some(cents) { send(tab, first.row, cents) }
-  tab.click("That’s everyone")
-  tell_driver(tab, fares_in(calls + late))
+  tell_driver(tab, fares_in(calls))
+  first = who_waits(calls) else panic("nobody waits")
   expect text_of(tab, "#must-wait") == notice_for(first)
   var owed: Heard? = first
   for _ in 0..3 {
     tab.click("Next stop")
-    owed = answer(tab, if owed is some(call) { rightly(call) } else { none }).1
+    owed = who_waits(play_stop(tab, rightly, repaid: in_full(owed)))
   }
 
   tab.click("Cash up")
   expect text_of(tab, ".bag").ends_with("so the bag balances.")
-}
-
-// Answers nothing more, and returns at the moment that the review comes on.
-pub fn give_up(tab: BrowserTab) {
-  _ = listen(tab)
-  for button in ["That’s everyone", "I’ve lost count"] { tab.click(button) }
 }
 
 fn expect_held_for_a_second(tab: BrowserTab) {
@@ -204,7 +166,7 @@ test "nothing shows the old debt until the review, which lists it in its row's p
     () => not tab.screen().contains(written(owed.change()))
       and not tab.screen().contains("You owe me")
       and call_on_screen(tab)?.row != owed.row,
-    () => calls = give_change(tab, (_, call) => rightly(call)),
+    () => calls = give_change(tab, (call, _) => rightly(call)),
   )
   expect text_of(tab, "#hint") == "Count only this stop’s fares. An old debt doesn’t change them."
   tell_driver(tab, fares_in(calls))
@@ -217,12 +179,12 @@ test "nothing shows the old debt until the review, which lists it in its row's p
 test "a misremembered debt costs memory, and is in the cash-up and the history" {
   tab = start(steps: big_debts, settings: [run_short])
   first = leave_a_debt(tab)
-  var owed = answer(tab, (first.row, first.change() - 1000)).1
+  var owed = who_waits(play_stop(tab, rightly, repaid: (first.row, first.change() - 1000)))
   expect result_for(tab, first.row).contains("Misremembered")
   expect text_of(tab, ".move") == "▲ Up a level | ▼ Down a step"
   for _ in 0..2 {
     tab.click("Next stop")
-    owed = answer(tab, if owed is some(call) { rightly(call) } else { none }).1
+    owed = who_waits(play_stop(tab, rightly, repaid: in_full(owed)))
   }
 
   tab.click("Cash up")
@@ -250,12 +212,12 @@ test "an old debt by itself holds the sums, wherever it goes, and the page says 
 
 test "ending a trip drops a waiting debt at no cost" {
   tab = start(steps: big_debts, settings: [run_short])
-  expect answer(tab, none).1 is not none
+  expect who_waits(play_stop(tab, rightly)) is not none
   logbook = tab.stored(:local, "back-row.logbook")
   if each(false, true) { tab.click("Next stop") }
   for button in ["End trip", "Start a trip"] { tab.click(button) }
   expect tab.stored(:local, "back-row.logbook") == logbook
-  _ = answer(tab, none)
+  _ = play_stop(tab, rightly)
   expect tab.is_visible("Right to the cent")
 }
 
@@ -272,7 +234,7 @@ test "asking again begins with the old debt, for a call's full time, and holds t
   }
 
   wait(200ms)
-  expect answer(tab, rightly(owed)).0[..2] == calls
+  expect play_stop(tab, rightly, repaid: rightly(owed))[..2] == calls
   expect text_of(tab, ".move") == "▲ Up a level | Held: you asked again"
 }
 

@@ -1,5 +1,8 @@
 import test_tabs { BrowserTab, css, open_tab }
-import ./player { fares_in, give_change, listen, play_stop, rightly, start, tell_driver, text_of }
+import ./player {
+  fares_in, give_change, listen, play_stop, rightly, spoil_first_change, start, tell_driver,
+  text_of,
+}
 
 with test_tabs
 
@@ -54,7 +57,7 @@ test "after a mix-up the next stop has one debt fewer, and money from the same s
 
 test "a row that's forgotten in the driver's total too doesn't make the sums easier" {
   tab = start(steps: (6, 4))
-  calls = give_change(tab, (index, call) => if index == 0 { none } else { rightly(call) })
+  calls = spoil_first_change(tab, _ => none)
   tell_driver(tab, fares_in(calls[1..]))
   expect tab.texts(css(".verdict")).filter(it => it != "Right") == ["Forgotten", "Follows on"]
   expect steps(tab) == (7, 3)
@@ -62,7 +65,7 @@ test "a row that's forgotten in the driver's total too doesn't make the sums eas
 
 test "a stop counts once, however the driver is answered" {
   tab = start(steps: (6, 4))
-  _ = give_change(tab, (_, call) => rightly(call))
+  _ = give_change(tab, (call, _) => rightly(call))
   tab.click("I’ve lost count")
   for key in ["enter", "d", "1", "enter"] { tab.press(key) }
   tab.click("End trip")
@@ -105,7 +108,7 @@ test "the levels outlast a reload" {
 
 test "stops that are played in two tabs at once both count" {
   (one, other) = (start(), open_tab("/"))
-  calls = give_change(one, (_, call) => rightly(call))
+  calls = give_change(one, (call, _) => rightly(call))
   other.click("Start a trip")
   _ = play_stop(other, rightly)
   tell_driver(one, fares_in(calls))

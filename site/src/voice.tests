@@ -1,6 +1,5 @@
 import test_tabs { wait }
-import ./player { listen, run_short, start, text_of }
-import ./running_short { leave_a_debt }
+import ./player { leave_a_debt, listen, run_short, start, text_of }
 
 const aloud = "Say the calls aloud"
 

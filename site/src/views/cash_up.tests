@@ -1,7 +1,7 @@
 import test_tabs { BrowserTab, css, wait }
 import ../player {
-  Heard, fares_in, give_change, listen, play_stop, rightly, send, start, tell_driver, text_of,
-  written,
+  Heard, books_of, fares_in, give_change, listen, play_stop, rightly, send, spoil_first_change,
+  start, tell_driver, text_of, written,
 }
 
 with test_tabs
@@ -15,16 +15,15 @@ test "the end of a trip adds up all four stops" {
   }
 
   tab.click("Next stop")
-  calls.extend(give_change(tab, (_, call) => rightly(call)))
+  calls.extend(give_change(tab, (call, _) => rightly(call)))
   tab.click("I’ve lost count")
   wait(1s)
   tab.click("Cash up")
 
-  (handed, fares) = (calls.sum(call => call.handed), fares_in(calls))
   expect text_of(tab, "h1") == "Sea Point"
   expect text_of(tab, ".figures dd")
-    == "{written(fares)} | {calls.size - 3} of {calls.size} | 3 of 4"
-  expect tab.texts(css(".books b")) == [handed, fares, handed - fares].map(written)
+    == "{written(fares_in(calls))} | {calls.size - 3} of {calls.size} | 3 of 4"
+  expect tab.texts(css(".books b")) == books_of(calls)
   expect text_of(tab, ".tally > div")
     == "Bad sum 1 | Miscounted group 0 | Wrong note 0 | Wrong row 0 | Forgotten 3"
   expect tab.attribute(css(".tally .tone-sums .bar"), "style")?.contains("width: 28%") == true
@@ -125,10 +124,7 @@ test "the next trip's bag starts from nothing, and counting it saves nothing" {
 test "two clean stops and two with a slip of each kind end where they started" {
   tab = start(settings: ["Harder sums"])
   for short_by in [0, 0, 50, 50] {
-    calls = give_change(
-      tab,
-      (index, call) => (call.row, call.change() - if index == 0 { short_by } else { 0 }),
-    )
+    calls = spoil_first_change(tab, call => (call.row, call.change() - short_by))
     if short_by == 0 { tell_driver(tab, fares_in(calls)) } else { tab.click("I’ve lost count") }
     wait(1s)
     tab.click(css(".drive-on"))

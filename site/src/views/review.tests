@@ -1,5 +1,8 @@
 import test_tabs { BrowserTab, css, wait }
-import ../player { fares_in, give_change, listen, play_stop, rightly, start, text_of, written }
+import ../player {
+  fares_in, give_change, listen, play_stop, result_for, rightly, spoil_first_change, start, text_of,
+  written,
+}
 
 with test_tabs
 
@@ -13,8 +16,7 @@ test "a clean stop shows every call's working, and books that balance" {
   expect tab.is_visible("Right to the cent") and faults(tab) == []
   expect tab.count(css(".result")) == calls.size + 1 and tab.count(css(".reaction")) == calls.size
   for call in calls {
-    result =
-      tab.texts(css(".result")).filter(text => text.lower_ascii().starts_with(call.row)).join("")
+    result = result_for(tab, call.row)
     expect result.contains(call.words) and result.contains("{written(call.handed)} − ")
     expect result.ends_with("{written(call.fare)} = {written(call.change())}")
   }
@@ -38,7 +40,7 @@ test "wrong subtraction is called a bad sum" {
 
 test "R10 too much is called a bad sum, at the first level with five debts" {
   tab = start(steps: (0, 8))
-  calls = give_change(tab, (_, call) => (call.row, call.change() + 1000))
+  calls = give_change(tab, (call, _) => (call.row, call.change() + 1000))
   player.tell_driver(tab, fares_in(calls))
   expect faults(tab) == List.filled(5, "Bad sum")
 }
@@ -59,6 +61,9 @@ test "a misheard hundred and fifty is called a wrong note, and costs memory and 
     calls = listen(tab)
   }
 
+  // Nobody pays with a note that they could have kept, so R150 means over R100 in fares. At this
+  // level's fares, which are under R30, that takes four people, and only the back row seats four.
+  expect calls.first_where(call => call.handed == 15_000)?.row == "back row"
   for call in calls { player.send(tab, call.row, call.change()) }
   misheard = 12_000 - 4 * calls[0].fare
   player.send(tab, "back row", misheard)
@@ -79,7 +84,7 @@ test "a row that gets nothing is called forgotten" {
 
 test "a lost count is forgotten too, and the books are shown all the same" {
   tab = start()
-  calls = give_change(tab, (_, call) => rightly(call))
+  calls = give_change(tab, (call, _) => rightly(call))
   tab.click("I’ve lost count")
   expect faults(tab) == ["Forgotten"] and tab.is_visible("You lost count.")
   expect text_of(tab, ".books b.fares") == written(fares_in(calls))
@@ -87,7 +92,7 @@ test "a lost count is forgotten too, and the books are shown all the same" {
 
 test "a second press of Enter doesn't skip the review, but a later one drives on" {
   tab = start()
-  _ = give_change(tab, (_, call) => rightly(call))
+  _ = give_change(tab, (call, _) => rightly(call))
   for key in ["1", "enter", "enter"] { tab.press(key) }
   expect faults(tab) == ["Bad sum"]
   wait(1s)
@@ -97,7 +102,7 @@ test "a second press of Enter doesn't skip the review, but a later one drives on
 
 test "a slip of each kind at the lowest steps leaves both skills at the start" {
   tab = start(steps: (0, 0))
-  _ = give_change(tab, (index, call) => (call.row, call.change() - if index == 0 { 50 } else { 0 }))
+  _ = spoil_first_change(tab, call => (call.row, call.change() - 50))
   tab.click("I’ve lost count")
   expect tab.is_visible("A slip of each kind")
   expect text_of(tab, ".move") == "Already at the start | Already at the start"
@@ -105,7 +110,7 @@ test "a slip of each kind at the lowest steps leaves both skills at the start" {
 
 test "a review where nobody waits is held for 0.6 seconds, even if they pass in a hidden tab" {
   tab = start()
-  _ = give_change(tab, (_, call) => rightly(call))
+  _ = give_change(tab, (call, _) => rightly(call))
   tab.click("I’ve lost count")
   is_hidden = each(false, true)
   if is_hidden { tab.hide() }

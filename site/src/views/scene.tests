@@ -1,5 +1,7 @@
 import test_tabs { css, wait }
-import ../player { call_on_screen, index_of, lane_of, listen, play_stop, send, start, text_of }
+import ../player {
+  call_on_screen, first_late_row, index_of, lane_of, listen, play_stop, send, start, text_of,
+}
 
 with test_tabs
 
@@ -40,18 +42,17 @@ test "a latecomer cuts in once the change has started, and is owed like the rest
 test "taking change back from the latecomer's row lets them call, and the keys work afterward" {
   tab = start()
   calls = listen(tab)
-  late_row = "third row"  // That's where the first stop that a test is dealt has its latecomer.
-  send(tab, late_row, 100)
+  send(tab, first_late_row, 100)
   send(tab, calls[0].row, calls[0].change())
   expect listen(tab).is_empty()
-  tab.click("Take back R1 from the {late_row}")
-  expect listen(tab).map(call => call.row) == [late_row]
+  tab.click("Take back R1 from the {first_late_row}")
+  expect listen(tab).map(call => call.row) == [first_late_row]
   expect tab.is_focused("Change")
 }
 
 test "taking change back empties just that row, and nobody calls again" {
   tab = start(steps: (2, 4))
-  calls = player.give_change(tab, (_, call) => player.rightly(call))
+  calls = player.give_change(tab, (call, _) => player.rightly(call))
   tab.click("Back to the change")
   taken = calls[1]
   tab.click("Take back {player.written(taken.change())} from the {taken.row}")

@@ -1,6 +1,7 @@
 // No claim says what a view draws, so these check that what's asked about was really on the screen.
-import test_tabs { BrowserTab, css, wait }
-import ./player { Heard, books_of, call_on_screen, start }
+import test_tabs { BrowserTab, css }
+import ./player { books_of, start }
+import ./witness { Witness }
 
 with test_tabs
 
@@ -10,42 +11,24 @@ type Steps = List<Step> where it.size <= 10
 const tick = 250ms
 
 // A call has four seconds, and a look can miss the start or the end of them.
-const ticks_in_full_call = 15
+const full_time = 4s - tick
 
-// `calls` has only those that stayed on the screen for their full time, without a break.
-data Witness { calls: List<Heard> = [], latest: Heard? = none, ticks: Int = 0 }
-
-fn Witness.watch(edit self, tab: BrowserTab, ticks: Int) {
-  for _ in 0..ticks {
-    wait(tick)
-    showing = call_on_screen(tab)
-    @ticks = if showing == @latest { @ticks + 1 } else { 1 }
-    @latest = showing
-    if showing is some(call) and @ticks >= ticks_in_full_call and not @calls.has(call) {
-      @calls.push(call)
-    }
-  }
-}
-
-fn Witness.take_step(edit self, tab: BrowserTab, step: Step) {
+fn take_step(edit witness: Witness, tab: BrowserTab, step: Step) {
   is_playing = tab.is_visible(css(".listening"))
   match step {
-    :glance => @watch(tab, 7)
-    :watch => @watch(tab, 40)
+    :glance => witness.watch(tab, 7)
+    :watch => witness.watch(tab, 40)
     :pause => if is_playing {
       tab.click("Pause")
-      @watch(tab, 20)
+      witness.look(tab, is_cut_short: true)
+      witness.watch(tab, 20)
       tab.click("Carry on")
     }
-    :hide => {
-      tab.hide()
-      wait(20s)
-      tab.show()
-      @latest = none
-      if is_playing { tab.click("Carry on") }
+    :hide => witness.hide_tab(tab, 20s)
+    :say_again => if not is_playing { witness.ask_again(tab) }
+    :send_change => if not is_playing {
+      player.send(tab, witness.seen[0].row, witness.seen[0].change())
     }
-    :say_again => if not is_playing { tab.click("Say again?") }
-    :send_change => if not is_playing { player.send(tab, @calls[0].row, @calls[0].change()) }
     :visit_driver => if not is_playing {
       tab.click("That’s everyone")
       tab.click("Back to the change")
@@ -55,13 +38,13 @@ fn Witness.take_step(edit self, tab: BrowserTab, step: Step) {
 
 fn expect_review_of_what_was_seen(steps: [Step]) {
   tab = start(steps: (10, 2))
-  var witness = Witness {}
-  for step in steps { witness.take_step(tab, step) }
+  var witness = Witness(tick, full_time)
+  for step in steps { take_step(edit witness, tab, step) }
   while tab.is_visible(css(".listening")) { witness.watch(tab, 1) }
   tab.click("That’s everyone")
   tab.click("I’ve lost count")
 
-  seen = witness.calls.sorted_by(call => player.index_of(call.row))
+  seen = witness.seen.sorted_by(call => player.index_of(call.row))
   expect seen.size >= 2
   expect tab.texts(css(".result .who")).map(who => who.lower_ascii())
     == seen.map(call => call.row) + ["driver"]

@@ -1,4 +1,5 @@
 import ./money { Amount }
+import ./progress { Progress }
 import ./samples { back_call, ledger_of, marking_of, next_ledger, two_calls }
 
 // The back row paid for three with R100, and is owed R64. The driver should hold R60.
@@ -71,6 +72,7 @@ test "a total that's out by the old debt is put in words" {
     == "You said R124, which is R64 too much. The old debt doesn’t change the fares."
 }
 
+// This is the stop that README.md works through.
 test "each row reacts to what it got, and one that neither paid nor got anything says nothing" {
   calls = two_calls + [Call { row: :front, people: 1, fare: 1200, tender: :twenty }]
   marking = marking_of(ledger_of(calls, [(:front, 8), (:back, 8), (:third, 7)]), 7200)
@@ -81,4 +83,7 @@ test "each row reacts to what it got, and one that neither paid nor got anything
     (:back, "This isn’t mine!"),
   ]
   expect headline(marking) == "Good sums, but memory slipped"
+  expect marking.mistakes() == [:forgotten, :wrong_row, :wrong_row]
+  expect (marking.books.handed, marking.books.fares, marking.books.owed) == (17_000, 7200, 9800)
+  expect Progress { sums: 2, memory: 4 }.after(marking) == Progress { sums: 3, memory: 3 }
 }

@@ -74,9 +74,5 @@ pub proof fn right_change_leaves_the_fares(ledger: Ledger) {
     }
   }
 
-  if every row: Row { ledger.got_its_due(row) } {
-    prove every call in ledger.calls { ledger.call_from(call.row) == call }
-    prove ledger.calls.filter(call => ledger.sent.has(call.row)) == ledger.calls
-    right_change_adds_up(ledger)
-  }
+  if every row: Row { ledger.got_its_due(row) } { right_change_adds_up(ledger) }
 }
